@@ -1,0 +1,86 @@
+// Ranges of whole minutes, and the two ways that they're cut: into quarters and into halves.
+import time
+
+// Minutes since the start of 1970 in UTC. The range is the years that a timestamp can spell.
+pub type Minute = Int where time.min_millis / 60_000 <= it <= time.max_millis / 60_000
+
+// The years whose start and end are both a Minute, in any time zone.
+pub type Year = Int where 1 <= it <= 9998
+
+// The minutes from `from` up to `to`, which is left out.
+pub data Span { from: Minute, to: Minute } where from < to
+
+pub fn start_of(minute: Minute) -> Moment { Moment.from_seconds(minute * 60) }
+
+pub fn timestamp(minute: Minute) -> Text { "{time.Timestamp.of(start_of(minute))}" }
+
+fn minute_starting_at(moment: Moment) -> Minute? {
+  if moment.round_down(1m) == moment { Minute.of(moment.seconds() / 60) } else { none }
+}
+
+// A span is written as an ISO 8601 interval, which is two timestamps with a slash between them.
+pub Span is Shown {
+  fn text(self) -> Text { "{timestamp(@from)}/{timestamp(@to)}" }
+}
+
+pub Span is FromText {
+  misfit = "must be FROM/TO, two RFC 3339 times on whole minutes, with the earlier one first"
+
+  fn read(text: Str) -> Span? {
+    (first, second) = text.cut('/')
+    from = try minute_starting_at(try time.parse(first))
+    to = try minute_starting_at(try time.parse(try second))
+    if from < to { Span { from, to } } else { none }
+  }
+}
+
+pub spec fn Span.has(self, minute: Int) -> Bool { @from <= minute < @to }
+
+// Returns none for a single minute, which can't be split.
+pub fn Span.halves(self) -> (Span, Span)? {
+  claim (result is none) == (@to - @from == 1)
+  claim if result is some((first, second)) {
+    first.from == @from
+      and first.to == second.from
+      and second.to == @to
+      and 0 <= (second.to - second.from) - (first.to - first.from) <= 1
+  }
+
+  // No minute is dropped, added or run twice.
+  claim if result is some((first, second)) {
+    every minute: Minute {
+      @has(minute) == (first.has(minute) or second.has(minute))
+        and not (first.has(minute) and second.has(minute))
+    }
+  }
+
+  middle = @from + (@to - @from) / 2
+  if middle == @from { return none }
+  (Span { from: @from, to: middle }, Span { from: middle, to: @to })
+}
+
+// True if there's at least one span, and each starts where the one before it ends.
+pub fn is_unbroken(spans: [Span]) -> Bool {
+  spans.size > 0 and every at in 1..spans.size { spans[at - 1].to == spans[at].from }
+}
+
+// The calendar quarters of a year, on a clock that's `utc_offset` minutes ahead of UTC.
+pub fn quarters(year: Year, utc_offset: time.Offset) -> List<Span> {
+  claim result.size == 4 and is_unbroken(result)
+
+  january = first_minute(year, 1, utc_offset)
+  april = first_minute(year, 4, utc_offset)
+  july = first_minute(year, 7, utc_offset)
+  october = first_minute(year, 10, utc_offset)
+  next_january = first_minute(year + 1, 1, utc_offset)
+  [
+    Span { from: january, to: april },
+    Span { from: april, to: july },
+    Span { from: july, to: october },
+    Span { from: october, to: next_january },
+  ]
+}
+
+fn first_minute(year: time.Year, month: time.Month, utc_offset: time.Offset) -> Minute {
+  time.Date { year, month, day: 1 }.day_number() * 24 * 60 - utc_offset
+}
