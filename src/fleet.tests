@@ -1,0 +1,44 @@
+const header =
+  "id,station,cooling,rated_mva,oil_rise_c,winding_rise_c,loss_ratio,oil_minutes,winding_minutes"
+
+fn complaint(rows: Str) -> Text {
+  _ = parse("{header}\n{rows}") catch e { return "{e}" }
+  "nothing"
+}
+
+test "a row becomes a unit" {
+  expect parse("{header}\nT1, north, onaf, 40, 50, 30.5, 4.5, 180, 5\n") == [
+    Unit {
+      id: "T1",
+      station: "north",
+      cooling: :onaf,
+      rated_mva: 40.0,
+      oil_rise_c: 50.0,
+      winding_rise_c: 30.5,
+      loss_ratio: 4.5,
+      oil_minutes: 180.0,
+      winding_minutes: 5.0,
+      reading_minutes: 60,
+    },
+  ]
+}
+
+test "a unit may say how long its readings last" {
+  rows = "A,n,onan,1,1,1,1,1,1,1440\nB,n,onan,1,1,1,1,1,1,15\n"
+  expect parse("{header},reading_minutes\n{rows}").map(unit => unit.reading_minutes) == [1440, 15]
+}
+
+test "a fleet needs units, each listed once" {
+  expect complaint("") == "it lists no units"
+  expect complaint("A,n,onan,1,1,1,1,1,1\nA,s,odaf,2,2,2,2,2,2\n") == "A is listed twice"
+}
+
+test "a rating has to be a number above zero" {
+  rating = each("0", "-1", "", "big", "NaN", "inf", "1e999")
+  expect complaint("A,n,onan,{rating},1,1,1,1,1\n").contains("rated_mva")
+}
+
+test "a name can't lead to another folder" {
+  expect complaint("../A,n,onan,1,1,1,1,1,1\n").contains("must be a name that a file can have")
+  expect complaint("A,,onan,1,1,1,1,1,1\n").contains("station")
+}
