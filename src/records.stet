@@ -1,0 +1,53 @@
+// Recorded load and weather: readings that each hold from their own time until the next one's.
+import csv
+
+pub data Reading { time: Moment, value: F64 }
+
+pub data Series { readings: List<Reading> }
+  where every at in 1..readings.size { readings[at - 1].time < readings[at].time }
+
+type Load = F64 where it.is_finite(), "must be a number"
+
+// Recorders often write a number such as -999 for "no reading", which mustn't pass for weather.
+type Ambient = F64 where -100.0 <= it <= 100.0, "must be from -100 to 100"
+
+data LoadRow { time: Moment, load_mva: Load }
+data WeatherRow { time: Moment, ambient_c: Ambient }
+
+LoadRow is csv.Csv
+WeatherRow is csv.Csv
+
+pub data OutOfOrder { line: Int }
+
+pub OutOfOrder is Shown {
+  fn text(self) -> Text { "line {@line}: the time isn't later than the one above it" }
+}
+
+pub fn parse_load(text: Str) -> Series {
+  parse<LoadRow>(text, row => Reading { time: row.time, value: row.load_mva })
+}
+
+pub fn parse_weather(text: Str) -> Series {
+  parse<WeatherRow>(text, row => Reading { time: row.time, value: row.ambient_c })
+}
+
+fn parse<Row: csv.Csv + Owned>(text: Str, to_reading: fn(Row) -> Reading) -> Series {
+  var rows = csv.named_reader(text, ','), readings = List<Reading>()
+  while rows.next() {
+    reading = to_reading(rows.decode<Row>(csv.RecordOptions { trim_cells: true }))
+    if readings.last() is some(previous) and reading.time <= previous.time {
+      fail OutOfOrder { line: rows.line }
+    }
+
+    readings.push(reading)
+  }
+
+  Series { readings }
+}
+
+// The latest reading that isn't after `moment`, unless it's already `lifetime` old.
+pub fn Series.at(self, moment: Moment, lifetime: Duration) -> F64? {
+  taken = @readings.partition_point(reading => reading.time <= moment)
+  latest = try @readings[..taken].last()
+  if moment - latest.time < lifetime { latest.value } else { none }
+}
