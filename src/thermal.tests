@@ -1,0 +1,84 @@
+import ./fleet { Cooling }
+import ./records { Reading }
+
+// At its rated load in air at 30 °C, this unit's winding is at 110 °C, and ages at the normal rate.
+const unit = Unit {
+  id: "T1",
+  station: "north",
+  cooling: :onan,
+  rated_mva: 40.0,
+  oil_rise_c: 50.0,
+  winding_rise_c: 30.0,
+  loss_ratio: 4.0,
+  oil_minutes: 180.0,
+  winding_minutes: 5.0,
+}
+
+const rated = Temperatures { oil_c: 80, winding_c: 110 }
+
+fn hourly(values: [F64]) -> Series {
+  readings = List.filled_by(values.size, hour => {
+    Reading { time: spans.start_of(hour * 60), value: values[hour] }
+  })
+
+  Series { readings }
+}
+
+fn at_30_degrees(loads: [F64]) -> Model {
+  Model { unit, load: hourly(loads), weather: hourly(loads.map(_ => 30.0)) }
+}
+
+fn minutes(from: Minute, to: Minute) -> Span { Span { from, to } }
+
+test "at rated load, in either direction, an hour costs an hour" {
+  model = at_30_degrees([each(40.0, -40.0)])
+  expect model.run(minutes(0, 60), none) == Run { end: rated, loss: 60 }
+}
+
+test "the aging rates are those of the standard's table" {
+  rates = [80.0, 100.0, 110.0, 120.0, 140.0, 180.0].map(winding_c => aging_rate(winding_c))
+  expect rates.map(rate => rate.to_fixed(2)) == ["0.04", "0.35", "1.00", "2.71", "17.20", "424.92"]
+}
+
+test "each kind of cooling settles at its own temperatures under an overload" {
+  // At 1.5 times the rating, the losses are 2 times theirs, and the winding's are 2.25 times.
+  (cooling, oil, winding) = each(
+    (Cooling.onan, "117.06", "174.45"),
+    (Cooling.onaf, "123.30", "180.70"),
+    (Cooling.ofaf, "123.30", "180.70"),
+    (Cooling.odaf, "130.00", "197.50"),
+  )
+  model = Model { ..at_30_degrees([60.0]), unit: Unit { ..unit, cooling } }
+  end = model.run(minutes(0, 60), none).end
+  expect F64(end.oil_c).to_fixed(2) == oil and F64(end.winding_c).to_fixed(2) == winding
+}
+
+test "after one time constant, the oil and the winding have each gone 63% of the way" {
+  model = at_30_degrees([40.0, 40.0, 40.0])
+  cold = Temperatures { oil_c: 30, winding_c: 30 }
+  expect F64(model.run(minutes(0, 180), cold).end.oil_c).to_fixed(3) == "61.606"
+  early = model.run(minutes(0, 5), cold).end
+  expect (F64(early.winding_c) - F64(early.oil_c)).to_fixed(3) == "18.964"
+}
+
+test "a minute that no reading covers stops the run" {
+  model = at_30_degrees([40.0, 40.0])
+  expect model.run(minutes(-1, 60), none) fails :no_load(-1)
+  expect model.run(minutes(0, 121), none) fails :no_load(120)
+  expect Model { ..model, weather: hourly([30.0]) }.run(minutes(0, 120), none) fails :no_weather(60)
+}
+
+test "an absurd load stops the run" {
+  model = at_30_degrees([40.0, each(9999.0, 1e300)])
+  expect model.run(minutes(0, 120), none) fails :out_of_range(60)
+}
+
+type Mva = Int where 0 <= it <= 70
+type Cut = Int where 1 <= it < 180
+
+test "two pieces equal one run" (loads: [Mva; 3], cut: Cut) {
+  model = at_30_degrees(loads.map(load => F64(load)))
+  first = model.run(minutes(0, cut), none)
+  second = model.run(minutes(cut, 180), first.end)
+  expect model.run(minutes(0, 180), none) == Run { end: second.end, loss: first.loss + second.loss }
+}
