@@ -1,0 +1,122 @@
+// One transformer's year, as a chain of pieces that each start where the last one ended.
+import ./protocol { Piece }
+import ./spans { Minute, Span }
+import ./thermal { Loss, Run, Temperatures }
+
+// How a piece's process ended.
+pub type Outcome = finished(Run) | too_slow | failed(Text)
+
+pub data Finished { piece: Piece, run: Run }
+
+pub type Chain {
+  pub readonly year: Span,
+  pub readonly finished: List<Finished> = [],
+  pub readonly remaining: List<Span>,  // The first of these is running, or is next, or has failed.
+  pub readonly split: List<Span> = [],
+  pub readonly failure: Text? = none,
+  loss: Loss = 0,
+}
+  // The finished pieces and the remaining ones cover the year, with no gap or overlap.
+  claim is_chained(@year.from, @finished)
+  claim if @remaining.is_empty() {
+    reached(@year.from, @finished) == @year.to
+  } else {
+    spans.is_unbroken(@remaining)
+      and @remaining[0].from == reached(@year.from, @finished)
+      and @remaining[@remaining.size - 1].to == @year.to
+  }
+  claim @loss.units == loss_of(@finished)
+  claim @failure is none or not @remaining.is_empty()
+
+// True if each piece began at the minute and the temperatures at which the one before it ended.
+pub spec fn is_chained(from: Minute, pieces: [Finished]) -> Bool {
+  every at in 0..pieces.size {
+    if at == 0 {
+      pieces[at].piece.span.from == from and pieces[at].piece.start is none
+    } else {
+      pieces[at].piece.span.from == pieces[at - 1].piece.span.to
+        and pieces[at].piece.start == pieces[at - 1].run.end
+    }
+  }
+}
+
+pub spec fn reached(from: Minute, pieces: [Finished]) -> Minute {
+  if pieces.last() is some(latest) { latest.piece.span.to } else { from }
+}
+
+pub spec fn loss_of(pieces: [Finished]) -> Int { pieces.sum(piece => piece.run.loss.units) }
+
+pub fn Chain.new(quarters: [Span]) -> Chain {
+  require spans.is_unbroken(quarters)
+
+  claim result.remaining == quarters and result.finished.is_empty() and result.split.is_empty()
+  claim result.failure is none
+
+  year = Span { from: quarters[0].from, to: quarters[quarters.size - 1].to }
+  Chain { year, remaining: quarters }
+}
+
+// The piece to run now. It stays the same until its outcome is recorded.
+pub fn Chain.next_piece(self) -> Piece? {
+  claim (result is none) == (@failure is not none or @remaining.is_empty())
+  claim if result is some(piece) {
+    piece.span.from == reached(@year.from, @finished)
+      and if @finished.last() is some(latest) {
+        piece.start == latest.run.end
+      } else {
+        piece.start is none
+      }
+  }
+
+  if @failure is not none { return none }
+  Piece { span: try @remaining.first(), start: @finished.last()?.run.end }
+}
+
+// Records how the next piece ended.
+pub fn Chain.record(edit self, outcome: Outcome) {
+  require @next_piece() is not none
+
+  claim @year == old @year
+  claim if outcome is :finished(run)
+      and loss_of(old @finished) + run.loss.units <= Int.max_value() {
+    @failure is none
+      and (old self).next_piece() is some(piece)
+      and @finished == old @finished + [Finished { piece, run }]
+  } else {
+    @finished == old @finished
+  }
+
+  claim if outcome is :too_slow and (old @remaining)[0].halves() is some((first, second)) {
+    @failure is none
+      and @split == old @split + [(old @remaining)[0]]
+      and @remaining == [first, second] + (old @remaining)[1..]
+  } else {
+    @split == old @split and (outcome is :finished(_) or @failure is not none)
+  }
+
+  piece = @next_piece() else panic("that's required")
+  match outcome {
+    :finished(run) => if thermal.add(@loss, run.loss) is some(loss) {
+      @loss = loss
+      @finished.push(Finished { piece, run })
+      _ = @remaining.remove(0)
+    } else {
+      @failure = "{thermal.Problem.loss_too_large}"
+    }
+    :too_slow => if piece.span.halves() is some((first, second)) {
+      @split.push(piece.span)
+      @remaining = [first, second] + @remaining[1..]
+    } else {
+      @failure = "ran too long, and one minute can't be split"
+    }
+    :failed(reason) => @failure = reason
+  }
+}
+
+// The year's loss of life, or none if any of its minutes hasn't been simulated.
+pub fn Chain.total(self) -> Loss? {
+  claim (result is not none) == (reached(@year.from, @finished) == @year.to)
+  claim if result is some(total) { @failure is none and total.units == loss_of(@finished) }
+
+  if @remaining.is_empty() { @loss } else { none }
+}
