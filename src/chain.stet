@@ -1,7 +1,7 @@
 // One transformer's year, as a chain of pieces that each start where the last one ended.
 import ./protocol { Piece }
 import ./spans { Minute, Span }
-import ./thermal { Loss, Run, Temperatures }
+import ./thermal { Loss, Model, Run, Temperatures }
 
 // How a piece's process ended.
 pub type Outcome = finished(Run) | too_slow | failed(Text)
@@ -119,4 +119,34 @@ pub fn Chain.total(self) -> Loss? {
   claim if result is some(total) { @failure is none and total.units == loss_of(@finished) }
 
   if @remaining.is_empty() { @loss } else { none }
+}
+
+// If each piece's result came from the model, the total is what one unbroken run of the year gives,
+// however the year was split.
+pub proof fn total_equals_one_run(chain: Chain, model: Model) {
+  require every done in chain.finished {
+    model.run(done.piece.span, done.piece.start) returns done.run
+  }
+
+  claim if chain.total() is some(total) { model.run(chain.year, none).loss == total }
+
+  if not chain.finished.is_empty() { pieces_equal_one_run(chain.year.from, chain.finished, model) }
+}
+
+proof fn pieces_equal_one_run(from: Minute, pieces: [Finished], model: Model) {
+  require pieces.size > 0 and is_chained(from, pieces)
+  require every done in pieces {
+    model.run(done.piece.span, done.piece.start) returns done.run
+  }
+
+  decreases pieces.size
+
+  claim from < reached(from, pieces)
+  claim model.unbroken(from, reached(from, pieces), none) returns whole
+    and whole.end == pieces[pieces.size - 1].run.end
+    and whole.loss == loss_of(pieces)
+
+  last_span = pieces[pieces.size - 1].piece.span
+  if pieces.size > 1 { pieces_equal_one_run(from, pieces[..pieces.size - 1], model) }
+  thermal.resuming_changes_nothing(model, from, last_span.from, last_span.to, none)
 }
