@@ -1,0 +1,108 @@
+// Runs each job as a simulator process with a time limit, and works out how it ended.
+import children { Children }
+import exec { any_argument }
+import system
+import tasks
+import ./batch { Ended, Job, Simulators }
+import ./chain { Outcome }
+import ./protocol
+
+// An answer is one short line, so these only keep a runaway simulator from filling the memory.
+const max_output_bytes = 1 << 20
+const kept_error_bytes = 1000
+
+pub type Processes {
+  program: Setting,
+  folder: Path,
+  time_limit: Duration,
+  running: Children<Job>,
+  printed: Map<Job, Printed> = Map(),
+}
+
+data Printed { output: List<u8> = [], errors: List<u8> = [] }
+
+pub fn Processes.new(program: Setting, folder: Path, time_limit: Duration) -> Processes {
+  Processes { program, folder, time_limit, running: Children<Job>.new(max_queued_bytes: 0) }
+}
+
+pub Processes is Simulators {
+  fn start(edit self, job: Job) -> Simulators.start {
+    // The simulator may be a script. In a tree, stopping it also stops whatever it started.
+    options = exec.Start { output: :pipe, error: :pipe, group: :tree(0s) }
+    started = exec.start(@command(job), options)
+    if not @running.add(job, started, @time_limit) { panic("a job isn't started twice") }
+    @printed[job] = Printed {}
+    :started
+  }
+
+  fn wait(edit self) -> Simulators.wait {
+    while not tasks.is_canceled() {
+      while @running.next() is some(event) {
+        if @handle(event) is some(ended) { return :ended(ended) }
+      }
+
+      @running.wait()
+    }
+
+    :canceled
+  }
+}
+
+fn Processes.command(self, job: Job) -> Command {
+  unit = job.unit
+  span = "{job.piece.span}"
+
+  // An option with an empty list is left out.
+  var oil = List<Text>(), winding = List<Text>()
+  if job.piece.start is some(start) { (oil, winding) = (["{start.oil_c}"], ["{start.winding_c}"]) }
+
+  "{@program} simulate --unit={any_argument(unit)} --span={any_argument(span)} --oil-c={any_argument(oil)} --winding-c={any_argument(winding)} {any_argument(@folder)}"
+}
+
+fn Processes.handle(edit self, event: children.Event<Job>) -> Ended? {
+  match event {
+    :output(job, bytes) => {
+      edit output = @printed[job].output
+      if output.size <= max_output_bytes { output.extend(bytes) }
+      if output.size > max_output_bytes { @running.stop(job) }
+    }
+    :error(job, bytes) => {
+      edit errors = @printed[job].errors
+      errors = copy concat([errors, bytes]).last_items(kept_error_bytes)
+    }
+    :writable(_) => panic("a simulator isn't sent any input")
+    :exited(job, result) => {
+      printed = @printed.swap_remove(job) else panic("a job exits once")
+      return Ended { job, outcome: outcome_of(job, result.status, printed) }
+    }
+  }
+
+  none
+}
+
+fn outcome_of(job: Job, status: exec.ExitStatus, printed: Printed) -> Outcome {
+  // Whatever a process printed, it counts only if the process then exited successfully.
+  claim if result is :finished(_) { status is :exited(0) }
+  claim if result is :too_slow { status is :timed_out }
+
+  if printed.output.size > max_output_bytes { return :failed("it printed too much") }
+  ending: Text = match status {
+    :exited(0) => {
+      run = protocol.read_answer(job.unit, job.piece.span, printed.output) catch e {
+        return :failed("{e}")
+      }
+
+      return :finished(run)
+    }
+    :timed_out => return :too_slow
+    :exited(code) => "exit code {code}"
+    :killed(signal) => "killed by signal {signal}"
+    :not_runnable => "the simulator isn't a program"
+    :failed(cause) => "the simulator didn't start: {cause}"
+    :needs_terminal => "it asked for the terminal"
+    :too_large | :canceled => "it was stopped"
+  }
+
+  errors = printed.errors.utf8_lossy()
+  :failed(if errors.trim().lines().last() is some(line) { "{ending}: {line}" } else { ending })
+}
