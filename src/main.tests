@@ -1,4 +1,6 @@
 // These tests run the real main on a simulated machine.
+import exec
+import tasks
 import server/scenarios { CommandResult, run_command, start_command, write_file }
 
 // Both units age at the normal rate under their rated load in air at 30 °C. One reading may last
@@ -18,7 +20,26 @@ const files: [(Str, [u8])] = [
 
 const first_hour = "2026-01-01T00:00:00Z/2026-01-01T01:00:00Z"
 
-fn with_grid(scene: fn()) { scenarios.run(main, autostart: false, files: files, scene) }
+fn with_grid(scene: fn()) {
+  scenarios.run(
+    main,
+    autostart: false,
+    files: files,
+    other_programs: name => simulator(name),
+    scene,
+  )
+}
+
+// Every simulator is main itself, but `slow` takes a second for each day of its span.
+fn simulator(name: Str) -> u8 {
+  if name == "slow" {
+    text = Env.args().filter_map(word => word.strip_prefix("--span="))[0]
+    span = Span.read(text) else panic("the batch writes a valid span")
+    _ = tasks.sleep(1s * (span.to - span.from) / (24 * 60))
+  }
+
+  main()
+}
 
 fn complaint(exit_code: u8, message: Str) -> CommandResult {
   CommandResult { exit_code, stderr: "fleet-aging: {message}\n" }
@@ -64,5 +85,95 @@ test "output that's lost isn't a success" with scenarios {
     process = start_command("simulate grid --unit T1 --span {first_hour}")
     process.close_output()
     expect process.wait_for_exit(1m) == 3
+  })
+}
+
+test "a year at rated load costs a year of life" with scenarios {
+  with_grid(() => {
+    stdout = """
+      unit  hours lost  % of life
+      T1      8760.000     4.8667
+      T2      8760.000     4.8667
+
+      No piece was split or failed.
+
+      """
+    expect run_command("run grid --year 2026") == CommandResult { stdout }
+    expect Exec.calls.size == 8
+  })
+}
+
+test "slow quarters are split, and the loss is that of one unbroken run" with scenarios {
+  with_grid(() => {
+    // T1 is still heating up at the end of June and in mid-August, where two of its pieces meet.
+    write_file(
+      "grid/load/T1.csv",
+      """
+        time,load_mva
+        2026-01-01T00:00:00Z,5
+        2026-06-30T23:00:00Z,70
+        2026-07-01T02:00:00Z,5
+        2026-08-15T22:00:00Z,70
+        2026-08-16T01:00:00Z,5
+        """,
+    )
+    write_file("grid/fleet.csv", fleet_csv.lines()[..2].join("\n"))
+
+    year = spans.quarters(2026, 0)
+    whole = Span { from: year[0].from, to: year[3].to }
+    output = run_command("simulate grid --unit T1 --span {whole}").stdout
+    hours = F64(protocol.read_answer("T1", whole, output).loss) / 60.0
+
+    result = run_command("run grid --year 2026 --simulator slow --time-limit 91.5s")
+    expect result.exit_code == 0
+    expect result.stdout.lines()[1].words().get(1) == hours.to_fixed(3)
+    expect result.stdout.lines()[4..] == [
+      "T1    2026-07-01T00:00:00Z/2026-10-01T00:00:00Z  split: ran too long",
+      "T1    2026-10-01T00:00:00Z/2027-01-01T00:00:00Z  split: ran too long",
+    ]
+  })
+}
+
+test "a unit that fails is incomplete, and the others go on" with scenarios {
+  with_grid(() => {
+    write_file("grid/load/T1.csv", "time,load_mva\n2025-05-01T00:00:00Z,40\n")
+    stdout = """
+      unit  hours lost  % of life
+      T1    incomplete
+      T2      8760.000     4.8667
+
+      unit  piece                                      what happened
+      T1    2026-04-01T00:00:00Z/2026-07-01T00:00:00Z  failed: exit code 1: fleet-aging: no load reading covers 2026-05-01T00:00:00Z
+
+      """
+    expect run_command("run grid --year 2026 -j 1") == CommandResult { exit_code: 1, stdout }
+    expect Exec.calls.size == 6
+  })
+}
+
+test "a simulator that always hangs is halved down to a minute, and then fails" with scenarios {
+  with_grid(() => {
+    Exec.register("stuck", exec.Script { steps: [:sleep(24h)] })
+    result = run_command("run grid --year 2026 --simulator stuck --time-limit 1s")
+    expect result.exit_code == 1 and result.stdout.count("incomplete") == 2
+    expect result.stdout.count("split: ran too long") == 2 * 16
+    expect result.stdout.count("2026-01-01T00:00:00Z/2026-01-01T00:01:00Z  failed: ran too long")
+      == 2
+  })
+}
+
+test "a bad fleet or option starts nothing" with scenarios {
+  with_grid(() => {
+    Exec.only_scripts = true
+    expect run_command("run grid --year 2026 --simulator absent")
+      == complaint(2, "absent can't be run: no such file or folder")
+    expect run_command("run nowhere --year 2026")
+      == complaint(2, "fleet.csv: no such file or folder")
+    for option in ["--year 0", "--year 2026 -j 0", "--year 2026 --time-limit 0s"] {
+      result = run_command("run grid {option}")
+      expect result.exit_code == 2 and result.stderr.contains("must be")
+    }
+
+    expect Exec.calls.is_empty()
   })
 }
