@@ -18,10 +18,11 @@ type Action =
   | simulate(folder: cli.File, SimulateOptions)  // simulate one unit over one span of minutes
 
 data RunOptions {
-  year: spans.Year,            // the calendar year to simulate
-  jobs: batch.Slots?,          // how many simulators run at once (default: one for each core)
-  time_limit: TimeLimit = 1m,  // how long a piece may run before it's split
-  simulator: cli.Setting?,     // a program to run in place of this one's simulator
+  year: spans.Year,             // the calendar year to simulate
+  utc_offset: Text = "+00:00",  // the time zone in which the year begins, such as -05:00
+  jobs: batch.Slots?,           // how many simulators run at once (default: one for each core)
+  time_limit: TimeLimit = 1m,   // how long a piece may run before it's split
+  simulator: cli.Setting?,      // a program to run in place of this one's simulator
 }
 
 type TimeLimit = Duration where it > 0s, "must be above 0"
@@ -34,7 +35,11 @@ data SimulateOptions {
 } where (oil_c is none) == (winding_c is none), "--oil-c and --winding-c go together"
 
 Action is cli.Cli
-RunOptions is cli.Cli { jobs as "-j --jobs N", simulator as "--simulator PROGRAM" }
+
+RunOptions is cli.Cli {
+  utc_offset as "--utc-offset OFFSET", jobs as "-j --jobs N", simulator as "--simulator PROGRAM"
+}
+
 SimulateOptions is cli.Cli { unit as "--unit ID", span as "--span FROM/TO" }
 
 const exit_incomplete: u8 = 1
@@ -50,6 +55,8 @@ fn main() -> u8 {
 }
 
 fn run_fleet(fleet_folder: Path, options: RunOptions) -> u8 {
+  utc_offset = spans.read_utc_offset(options.utc_offset)
+    else return cli.report(cli.invalid("fleet-aging", "--utc-offset must be like -05:00 or +01:00"))
   units = folder.read_units(fleet_folder) catch e { return complain(exit_bad_input, "{e}") }
   program: Setting = options.simulator?.setting() else "/proc/self/exe"
   exec.check_exists("{program} simulate") catch e {
@@ -58,7 +65,7 @@ fn run_fleet(fleet_folder: Path, options: RunOptions) -> u8 {
 
   var ids = Set<Text>()
   for unit in units { ids.add(unit.id) }
-  quarters = spans.quarters(options.year, 0)
+  quarters = spans.quarters(options.year, utc_offset)
   with Simulators = Processes.new(program, fleet_folder, options.time_limit) {
     chains = batch.run(ids, quarters, options.jobs else Process.cpu_count()) catch _ {
       return complain(exit_incomplete, "the batch was interrupted")

@@ -103,6 +103,16 @@ test "a year at rated load costs a year of life" with scenarios {
   })
 }
 
+test "records that begin at local midnight cover the local year" with scenarios {
+  with_grid(() => {
+    write_file("grid/weather/north.csv", "time,ambient_c\n2026-01-01T00:00:00-05:00,30\n")
+    write_file("grid/fleet.csv", fleet_csv.replace("525600", "600000"))
+    expect run_command("run grid --year 2026").stdout.count("incomplete") == 2
+    expect run_command("run grid --year 2026 --utc-offset -05:00").stdout.count("8760.000") == 2
+    expect run_command("run grid --year 2026 --utc-offset EST").exit_code == 2
+  })
+}
+
 test "slow quarters are split, and the loss is that of one unbroken run" with scenarios {
   with_grid(() => {
     // T1 is still heating up at the end of June and in mid-August, where two of its pieces meet.

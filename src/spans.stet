@@ -64,6 +64,12 @@ pub fn is_unbroken(spans: [Span]) -> Bool {
   spans.size > 0 and every at in 1..spans.size { spans[at - 1].to == spans[at].from }
 }
 
+// Reads the end of an RFC 3339 time, such as -05:00, as a number of minutes ahead of UTC.
+pub fn read_utc_offset(text: Str) -> time.Offset? {
+  (_, offset) = time.Timestamp.parse_zoned("2000-01-01T00:00:00{text}") catch _ { return none }
+  offset
+}
+
 // The calendar quarters of a year, on a clock that's `utc_offset` minutes ahead of UTC.
 pub fn quarters(year: Year, utc_offset: time.Offset) -> List<Span> {
   claim result.size == 4 and is_unbroken(result)

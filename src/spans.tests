@@ -13,6 +13,11 @@ test "quarters follow the calendar" {
   ]
 }
 
+test "an offset is written as in a timestamp" {
+  offsets = ["-05:00", "+05:45", "Z", "", "5", "+24:00"].map(text => read_utc_offset(text))
+  expect offsets[..] == [-300, 345, 0, none, none, none]
+}
+
 test "a year west of Greenwich starts later" {
   expect "{quarters(2026, -300)[0]}" == "2026-01-01T05:00:00Z/2026-04-01T05:00:00Z"
 }
