@@ -80,3 +80,36 @@ test "a slow process doesn't hold up the others, and their output isn't mixed" {
   expect run_all([job, other])
     == [Ended { job: other, outcome: :finished(result) }, Ended { job, outcome: :too_slow }]
 }
+
+// Each piece costs one minute of life for each of its minutes.
+fn register_answers(unit: Str, from: spans.Minute, to: spans.Minute) {
+  span = Span { from, to }
+  text = protocol.write_answer(unit, span, Run { ..result, loss: thermal.Loss(to - from) })
+  script = Script { steps: [:sleep(1s), :stdout(text)] }
+  Exec.register("sim", script, ["--unit={unit}", "--span={span}"])
+  if span.halves() is some((first, second)) {
+    for half in [first, second] { register_answers(unit, half.from, half.to) }
+  }
+}
+
+test "whichever processes die or hang, a unit has its whole total or a failed piece" {
+  units: Set<Text> = Set.of(["T1", "T2", "T3"])
+  quarters = [Span { from: 0, to: 3 }, Span { from: 3, to: 7 }]
+  for unit in units {
+    for quarter in quarters { register_answers(unit, quarter.from, quarter.to) }
+  }
+
+  chains = simulate(() => {
+    with Simulators = Processes.new("sim", "grid", 1m) { batch.run(units, quarters, 2) }
+  }) catch _ {
+    // The simulation also breaks calls of Simulators itself. Only that may end the batch early.
+    expect Simulators.start.calls.any(call => call.result is not some(:started))
+      or Simulators.wait.calls.any(call => call.result is not some(:ended(_)))
+    return
+  }
+
+  expect chains.size == 3
+  for _, chain in chains {
+    expect chain.total() == if chain.failure is none { 7 } else { none }
+  }
+}
