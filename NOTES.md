@@ -13,3 +13,15 @@
 4. That sum equals the loss from one unbroken run over the same minutes, however the year was split.
 5. A transformer with any failed piece is reported as incomplete, and is never given a partial total.
 6. Every transformer is in the report, and so is every piece that was split or failed. One transformer's trouble doesn't change another's result.
+
+## Other rules
+- After a piece fails, the rest of that unit's year isn't run. Only a piece that ran too long is tried again, and one that couldn't start, as when `--jobs` needs more open files than the system allows, has failed.
+- The time limit is wall-clock time, and each half gets all of it. A piece that's over it is killed at once, with every process that it started, even if it has already printed its answer.
+- If a piece has an odd number of minutes, its second half gets the extra one.
+- Units are reported in the order of fleet.csv, and a unit's pieces in the order that they ran. The report's times are in UTC, whatever `--utc-offset` is.
+- A mistake anywhere in fleet.csv, such as a repeated id, stops the batch before it starts anything. A mistake anywhere in a load or weather file, even outside the year, fails the first piece of each unit that uses it.
+- A minute uses the latest reading at or before its start, with no interpolation. A negative load heats as much as a positive one.
+- The air has to be from -100 to 100 °C, and the oil and the winding from -100 to 300 °C. Anything else is taken for a bad record, and fails the piece.
+- Each piece reads the files again, so they mustn't be changed during a batch. A link in the fleet's folder can't lead out of it.
+- A simulator that prints more than 1 MiB is stopped, and its piece has failed. The report shows the last line of errors from a simulator that exited with an error or was killed.
+- A batch that's interrupted prints no report, stops its simulators, and keeps nothing for the next run.
