@@ -67,15 +67,16 @@ A span's last time is left out of it, and the year's first piece gets no tempera
 ## What's proved, and what's tested
 Proved, for every input:
 - A piece's two halves cover its minutes exactly, with no gap or overlap. Only a single minute can't be split.
-- The batch starts a piece only after it has been told that its predecessor finished, and with the temperatures that it reported. A process counts as finished only if it exited with 0.
+- Apart from the year's first, the batch starts a piece only after it has been told that its predecessor finished, and with the temperatures that it reported. A process counts as finished only if it exited with 0.
 - A unit's total is the sum over pieces that cover every minute of its quarters once.
 - If each piece's result is what the built-in model gives for the same records, that total equals one unbroken run's to the last digit, however the year was split.
 - A unit with a failed piece has no total, and its row is made with "incomplete" in place of numbers.
-- The batch ends with a result for every unit, which is a total or a failure.
+- When the batch ends, every unit has a total or a failure.
 
 Only tested:
 - The model's equations, against values worked out by hand and a separate version in Python. They haven't been compared with a real transformer or another maker's simulator.
 - Starting and stopping the processes, the time limit, the limit on how many run at once, and passing temperatures and losses between processes with no digit lost.
+- That the batch does end, and that it records each process's outcome against the right piece.
 - Reading the files, finding the reading for a minute, and the dates of the quarters.
 - The rest of the report: turning a total into hours and percent, and listing the split and failed pieces.
 
