@@ -8,6 +8,9 @@ pub type Outcome = finished(Run) | too_slow | failed(Text)
 
 pub data Finished { piece: Piece, run: Run }
 
+// One run of a piece's process, however it ended.
+pub data Attempt { piece: Piece, outcome: Outcome }
+
 pub type Chain {
   pub readonly year: Span,
   pub readonly finished: List<Finished> = [],
@@ -15,6 +18,7 @@ pub type Chain {
   pub readonly split: List<Span> = [],
   pub readonly failure: Text? = none,
   loss: Loss = 0,
+  pub readonly attempts: ProofOnly<List<Attempt>> = proof_only([]),  // All that it has recorded.
 }
   // The finished pieces and the remaining ones cover the year, with no gap or overlap.
   claim is_chained(@year.from, @finished)
@@ -27,6 +31,42 @@ pub type Chain {
   }
   claim @loss.units == loss_of(@finished)
   claim @failure is none or not @remaining.is_empty()
+
+  // It holds what its attempts reported, and nothing else.
+  claim (@failure is not none) == has_failed(@attempts)
+  claim @split == split_spans(@attempts)
+  claim if @failure is some(reason) {
+    @attempts.last() is some(latest)
+      and latest.piece.span == @remaining[0]
+      and (latest.outcome is not :failed(_) or latest.outcome == :failed(reason))
+  } else {
+    @finished == finished_pieces(@attempts) and @loss.units == reported_loss(@attempts)
+  }
+
+// True if the process failed, or ran too long for a single minute.
+pub spec fn Attempt.is_fatal(self) -> Bool {
+  @outcome is :failed(_) or (@outcome is :too_slow and @piece.span.to - @piece.span.from == 1)
+}
+
+pub spec fn has_failed(attempts: [Attempt]) -> Bool {
+  attempts.any(attempt => attempt.is_fatal()) or reported_loss(attempts) > Int.max_value()
+}
+
+pub spec fn reported_loss(attempts: [Attempt]) -> Int {
+  attempts.sum(attempt => if attempt.outcome is :finished(run) { run.loss.units } else { 0 })
+}
+
+pub spec fn finished_pieces(attempts: [Attempt]) -> [Finished] {
+  attempts.filter_map(attempt => {
+    if attempt.outcome is :finished(run) { Finished { piece: attempt.piece, run } } else { none }
+  })
+}
+
+pub spec fn split_spans(attempts: [Attempt]) -> [Span] {
+  attempts.filter_map(attempt => {
+    if attempt.outcome is :too_slow and not attempt.is_fatal() { attempt.piece.span } else { none }
+  })
+}
 
 // True if each piece began at the minute and the temperatures at which the one before it ended.
 pub spec fn is_chained(from: Minute, pieces: [Finished]) -> Bool {
@@ -50,7 +90,7 @@ pub fn Chain.new(quarters: [Span]) -> Chain {
   require spans.is_unbroken(quarters)
 
   claim result.remaining == quarters and result.finished.is_empty() and result.split.is_empty()
-  claim result.failure is none
+  claim result.failure is none and result.attempts.is_empty()
 
   year = Span { from: quarters[0].from, to: quarters[quarters.size - 1].to }
   Chain { year, remaining: quarters }
@@ -77,6 +117,9 @@ pub fn Chain.record(edit self, outcome: Outcome) {
   require @next_piece() is not none
 
   claim @year == old @year
+  claim (old self).next_piece() is some(piece)
+    and @attempts == old @attempts + [Attempt { piece, outcome }]
+
   claim if outcome is :finished(run)
       and loss_of(old @finished) + run.loss.units <= Int.max_value() {
     @failure is none
@@ -95,6 +138,7 @@ pub fn Chain.record(edit self, outcome: Outcome) {
   }
 
   piece = @next_piece() else panic("that's required")
+  @attempts = proof_only(@attempts + [Attempt { piece, outcome }])
   match outcome {
     :finished(run) => if thermal.add(@loss, run.loss) is some(loss) {
       @loss = loss
@@ -117,6 +161,9 @@ pub fn Chain.record(edit self, outcome: Outcome) {
 pub fn Chain.total(self) -> Loss? {
   claim (result is not none) == (reached(@year.from, @finished) == @year.to)
   claim if result is some(total) { @failure is none and total.units == loss_of(@finished) }
+  claim if result is some(total) {
+    not has_failed(@attempts) and total.units == reported_loss(@attempts)
+  }
 
   if @remaining.is_empty() { @loss } else { none }
 }
