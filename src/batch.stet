@@ -1,7 +1,10 @@
 // Runs the fleet: each transformer's pieces in order, and several transformers side by side.
-import ./chain { Chain, Outcome }
+import ./chain {
+  Attempt, Chain, Outcome, finished_pieces, has_failed, reported_loss, total_equals_one_run,
+}
 import ./protocol { Piece }
 import ./spans { Minute, Span }
+import ./thermal { Model }
 
 pub data Job { unit: Text, piece: Piece }
 pub data Ended { job: Job, outcome: Outcome }
@@ -26,9 +29,35 @@ spec fn may_start(unit: Str, piece: Piece, first_minute: Minute) -> Bool {
     or any Simulators.wait returned :ended(earlier) {
       earlier.job.unit == unit
         and earlier.job.piece.span.to == piece.span.from
-        and earlier.outcome is :finished(reported)
-        and piece.start == reported.end
+        and earlier.outcome is :finished(run)
+        and piece.start == run.end
     }
+}
+
+// What the simulators have reported of this unit so far, in order.
+spec fn reported(unit: Str) -> [Attempt] {
+  Simulators.wait.calls.filter_map(call => {
+    if call.result is some(:ended(ended)) and ended.job.unit == unit {
+      Attempt { piece: ended.job.piece, outcome: ended.outcome }
+    } else {
+      none
+    }
+  })
+}
+
+spec fn failures_are_kept(chains: Map<Text, Chain>) -> Bool {
+  every Simulators.wait returned answer {
+    if answer is :ended(Ended { job, outcome: :failed(_) }) {
+      chains.get(job.unit) is some(chain) and chain.failure is not none and chain.total() is none
+    }
+  }
+}
+
+// True if each result that was reported for this unit is what the model gives for that piece.
+spec fn was_simulated_by(model: Model, unit: Str) -> Bool {
+  every done in finished_pieces(reported(unit)) {
+    model.run(done.piece.span, done.piece.start) returns done.run
+  }
 }
 
 // Returns each unit's chain, in the order of `units`, once all have finished or failed.
@@ -45,6 +74,42 @@ pub fn run(units: Set<Text>, quarters: [Span], slots: Slots) -> Map<Text, Chain>
     }
   }
 
+  // Each outcome is recorded once, against its own unit and piece, and nothing else is.
+  claim if succeeds {
+    every unit, chain in result { chain.attempts == reported(unit) }
+  }
+
+  // A process that failed leaves its unit with no total.
+  claim if succeeds { failures_are_kept(result) }
+
+  // A unit's total is the sum of the losses that were reported for it, and only its own trouble can
+  // take that away.
+  claim if succeeds {
+    every unit, chain in result {
+      if chain.total() is some(total) {
+        total.units == reported_loss(reported(unit))
+      } else {
+        has_failed(reported(unit))
+      }
+    }
+  }
+
+  // If those results are the model's, the total is that of one unbroken run.
+  claim if succeeds {
+    every unit, chain in result {
+      every model: Model {
+        if was_simulated_by(model, unit) and chain.total() is some(total) {
+          model.run(chain.year, none).loss == total
+        }
+      }
+    }
+  }
+
+  claim if fails {
+    any Simulators.start returned answer { answer is not :started }
+      or any Simulators.wait returned answer { answer is not :ended(_) }
+  }
+
   order = units.keys()
   var chains = Map<Text, Chain>(), busy_slots = 0
   while chains.size < order.size or busy_slots > 0 {
@@ -57,6 +122,16 @@ pub fn run(units: Set<Text>, quarters: [Span], slots: Slots) -> Map<Text, Chain>
     invariant every unit, chain in chains {
       if chain.next_piece() is some(piece) { may_start(unit, piece, quarters[0].from) }
     }
+
+    invariant every unit: Text {
+      if chains.get(unit) is some(chain) {
+        chain.attempts == reported(unit)
+      } else {
+        reported(unit).is_empty()
+      }
+    }
+
+    invariant failures_are_kept(chains)
 
     // A unit keeps its slot until its year is over, so it never has two pieces running.
     unit = if chains.size < order.size and busy_slots < slots {
@@ -73,6 +148,16 @@ pub fn run(units: Set<Text>, quarters: [Span], slots: Slots) -> Map<Text, Chain>
     } else {
       busy_slots -= 1
     }
+  }
+
+  prove every unit, chain in chains {
+    every model: Model {
+      if was_simulated_by(model, unit) and chain.total() is some(total) {
+        model.run(chain.year, none).loss == total
+      }
+    }
+  } by {
+    total_equals_one_run(chain, model)
   }
 
   chains
