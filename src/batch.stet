@@ -1,6 +1,7 @@
 // Runs the fleet: each transformer's pieces in order, and several transformers side by side.
 import ./chain {
-  Attempt, Chain, Outcome, finished_pieces, has_failed, reported_loss, total_equals_one_run,
+  Attempt, Chain, Outcome, finished_pieces, has_failed, may_follow, next_piece_is_due,
+  reported_loss, total_equals_one_run,
 }
 import ./protocol { Piece }
 import ./spans { Minute, Span }
@@ -37,13 +38,24 @@ spec fn may_start(unit: Str, piece: Piece, first_minute: Minute) -> Bool {
 // What the simulators have reported of this unit so far, in order.
 spec fn reported(unit: Str) -> [Attempt] {
   Simulators.wait.calls.filter_map(call => {
-    if call.result is some(:ended(ended)) and ended.job.unit == unit {
-      Attempt { piece: ended.job.piece, outcome: ended.outcome }
+    if call.result is some(:ended(Ended { job, outcome })) and job.unit == unit {
+      Attempt { piece: job.piece, outcome }
     } else {
       none
     }
   })
 }
+
+// The pieces of this unit that have been started so far, in order.
+spec fn started(unit: Str) -> [Piece] {
+  Simulators.start.calls.filter_map(call => {
+    if call.args.job.unit == unit { call.args.job.piece } else { none }
+  })
+}
+
+spec fn ended(unit: Str) -> [Piece] { reported(unit).map(attempt => attempt.piece) }
+
+spec fn running_count() -> Int { Simulators.start.calls.size - Simulators.wait.calls.size }
 
 spec fn failures_are_kept(chains: Map<Text, Chain>) -> Bool {
   every Simulators.wait returned answer {
@@ -65,6 +77,28 @@ pub fn run(units: Set<Text>, quarters: [Span], slots: Slots) -> Map<Text, Chain>
   require spans.is_unbroken(quarters)
 
   claim before Simulators.start(job) { may_start(job.unit, job.piece, quarters[0].from) }
+
+  // A unit runs one piece at a time, each following from the last outcome, and stops at a failure.
+  claim before Simulators.start(job) { started(job.unit) == ended(job.unit) }
+  claim before Simulators.start(job) {
+    may_follow(quarters[0].from, reported(job.unit), job.piece.span, job.piece.start)
+  }
+
+  claim before Simulators.start(job) { not has_failed(reported(job.unit)) }
+
+  // No piece is started twice, even from other temperatures.
+  claim before Simulators.start(job) {
+    every earlier in started(job.unit) { earlier.span != job.piece.span }
+  }
+
+  // At most `slots` pieces run at once. It never waits with none running, or returns with any.
+  claim before Simulators.start(_) { running_count() < slots }
+  claim before Simulators.wait { running_count() > 0 }
+  claim if succeeds {
+    every unit: Text { started(unit) == ended(unit) }
+  }
+
+  // Every unit's whole year is dealt with.
   claim if succeeds { result.keys() == units.keys() }
   claim if succeeds {
     every _, chain in result {
@@ -105,6 +139,7 @@ pub fn run(units: Set<Text>, quarters: [Span], slots: Slots) -> Map<Text, Chain>
     }
   }
 
+  // Only an interruption ends it early.
   claim if fails {
     any Simulators.start returned answer { answer is not :started }
       or any Simulators.wait returned answer { answer is not :ended(_) }
@@ -132,6 +167,14 @@ pub fn run(units: Set<Text>, quarters: [Span], slots: Slots) -> Map<Text, Chain>
     }
 
     invariant failures_are_kept(chains)
+    invariant busy_slots == running_count() and busy_slots <= slots
+    invariant every unit: Text {
+      if chains.get(unit) is some(chain) and chain.next_piece() is some(piece) {
+        started(unit) == ended(unit) + [piece]
+      } else {
+        started(unit) == ended(unit)
+      }
+    }
 
     // A unit keeps its slot until its year is over, so it never has two pieces running.
     unit = if chains.size < order.size and busy_slots < slots {
@@ -144,6 +187,9 @@ pub fn run(units: Set<Text>, quarters: [Span], slots: Slots) -> Map<Text, Chain>
     }
 
     if chains[unit].next_piece() is some(piece) {
+      prove chains[unit].attempts == reported(unit) and chains[unit].year.from == quarters[0].from
+      prove started(unit) == ended(unit)
+      proof next_piece_is_due(chains[unit], piece)
       :started = Simulators.start(Job { unit, piece }) else fail Interrupted {}
     } else {
       busy_slots -= 1

@@ -106,3 +106,20 @@ test "an interrupted batch has no result" {
   Simulators.wait.answer_next(:canceled)
   expect run(units, quarters, 2) fails Interrupted {}
 }
+
+test "a batch that's interrupted as it starts a piece starts no more" {
+  Simulators.start.answer_next(:canceled)
+  expect run(units, quarters, 2) fails Interrupted {}
+  expect Simulators.start.calls.size == 1
+}
+
+test "a slow piece is halved, and nothing follows a failure" {
+  // The turns are used from the end.
+  Simulators.turns =
+    [Fate.crash, :finish, :be_slow, :finish, :be_slow].map(fate => Turn { pick: 0, fate })
+  _ = run(Set.of(["a"]), quarters, 4)
+  tried = Simulators.start.calls.map(call => call.args.job.piece)
+  expect tried.map(piece => (piece.span.from, piece.span.to))
+    == [(0, 9), (0, 4), (4, 9), (4, 6), (6, 9)]
+  expect tried.map(piece => piece.start?.oil_c) == [none, none, 4, 4, 6]
+}

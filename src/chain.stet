@@ -43,6 +43,35 @@ pub type Chain {
     @finished == finished_pieces(@attempts) and @loss.units == reported_loss(@attempts)
   }
 
+  // The next piece follows from the latest attempt, and has never been tried.
+  claim if @failure is none and @remaining.first() is some(span) {
+    may_follow(@year.from, @attempts, span, @finished.last()?.run.end)
+      and every earlier in @attempts { is_tried_before(earlier.piece.span, span) }
+  }
+
+// True if a piece may come next, given only how the latest attempt ended. After a success it goes
+// on from there, and after a timeout it's the first half, from the same temperatures.
+pub spec fn may_follow(
+  from: Minute,
+  attempts: [Attempt],
+  span: Span,
+  start: Temperatures?,
+) -> Bool {
+  latest = attempts.last() else return span.from == from and start is none
+  match latest.outcome {
+    :finished(run) => span.from == latest.piece.span.to and start == run.end
+    :too_slow => latest.piece.span.halves() is some((first, _))
+      and span == first
+      and start == latest.piece.start
+    :failed(_) => false
+  }
+}
+
+// Each piece starts later than those that were tried before it, or else is shorter.
+spec fn is_tried_before(earlier: Span, later: Span) -> Bool {
+  earlier.from < later.from or (earlier.from == later.from and earlier.to > later.to)
+}
+
 // True if the process failed, or ran too long for a single minute.
 pub spec fn Attempt.is_fatal(self) -> Bool {
   @outcome is :failed(_) or (@outcome is :too_slow and @piece.span.to - @piece.span.from == 1)
@@ -166,6 +195,14 @@ pub fn Chain.total(self) -> Loss? {
   }
 
   if @remaining.is_empty() { @loss } else { none }
+}
+
+pub proof fn next_piece_is_due(chain: Chain, piece: Piece) {
+  require chain.next_piece() == piece
+
+  claim not has_failed(chain.attempts)
+  claim may_follow(chain.year.from, chain.attempts, piece.span, piece.start)
+  claim every earlier in chain.attempts { earlier.piece.span != piece.span }
 }
 
 // If each piece's result came from the model, the total is what one unbroken run of the year gives,
