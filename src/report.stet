@@ -3,32 +3,43 @@ import unicode
 import ./chain { Chain }
 import ./thermal { Loss }
 
+type Row = List<Text>
 type Hours = Decimal(3)
 type Percent = Decimal(4)
 
 const normal_life_hours = 180_000  // This is the figure that IEEE C57.91 uses.
 
+const loss_heading: Row = ["unit", "hours lost", "% of life"]
+const loss_alignments: List<unicode.Align> = [:left, :right, :right]
+const piece_heading: Row = ["unit", "piece", "what happened"]
+const no_trouble = "No piece was split or failed.\n"
+
 pub fn write(chains: Map<Text, Chain>) -> Text {
-  var losses: List<List<Text>> = [["unit", "hours lost", "% of life"]]
-  var pieces: List<List<Text>> = [["unit", "piece", "what happened"]]
-  for unit, chain in chains {
-    losses.push(loss_row(unit, chain))
-    for span in chain.split { pieces.push([unit, "{span}", "split: ran too long"]) }
-    if chain.failure is some(reason) {
-      pieces.push([unit, "{chain.remaining[0]}", "failed: {reason}"])
-    }
-  }
-
-  trouble = if pieces.size > 1 {
-    unicode.format_table(pieces, [])
+  // The report is the two tables, with every one of their rows, and nothing else.
+  spec loss_table = unicode.format_table([loss_heading] + loss_rows(chains), loss_alignments)
+  claim if piece_rows(chains).is_empty() {
+    result == loss_table + "\n" + no_trouble
   } else {
-    "No piece was split or failed.\n"
+    result == loss_table + "\n" + unicode.format_table([piece_heading] + piece_rows(chains), [])
   }
 
-  unicode.format_table(losses, [:left, :right, :right]) + "\n" + trouble
+  losses = unicode.format_table([loss_heading] + loss_rows(chains), loss_alignments)
+  pieces = piece_rows(chains)
+  if pieces.is_empty() { return losses + "\n" + no_trouble }
+  losses + "\n" + unicode.format_table([piece_heading] + pieces, [])
 }
 
-fn loss_row(unit: Str, chain: Chain) -> List<Text> {
+fn loss_rows(chains: Map<Text, Chain>) -> List<Row> {
+  // Each unit has one row, in the fleet's order, with its own total.
+  claim result.size == chains.size
+  claim every at, unit in chains.keys() { shows_loss(result[at], unit, chains[unit]) }
+
+  chains.map((unit, chain) => loss_row(unit, chain))
+}
+
+fn loss_row(unit: Str, chain: Chain) -> Row {
+  claim shows_loss(result, unit, chain)
+
   // The row of a unit with a failed piece has no number in it.
   claim if chain.failure is not none { result.size == 2 and result[1] == "incomplete" }
 
@@ -36,12 +47,54 @@ fn loss_row(unit: Str, chain: Chain) -> List<Text> {
   [unit, "{hours(total)}", "{percent_of_life(total)}"]
 }
 
+spec fn shows_loss(row: Row, unit: Str, chain: Chain) -> Bool {
+  if chain.total() is some(total) {
+    row == [unit, "{hours(total)}", "{percent_of_life(total)}"]
+  } else {
+    row == [unit, "incomplete"]
+  }
+}
+
+fn piece_rows(chains: Map<Text, Chain>) -> List<Row> {
+  // Every piece that was split or failed has a row, and there are no other rows.
+  claim every unit, chain in chains {
+    every span in chain.split { result.has([unit, "{span}", "split: ran too long"]) }
+  }
+
+  claim every unit, chain in chains {
+    if chain.failure is some(reason) {
+      result.has([unit, "{chain.remaining[0]}", "failed: {reason}"])
+    }
+  }
+
+  claim result.size
+    == chains.values().sum(chain => chain.split.size + if chain.failure is none { 0 } else { 1 })
+
+  var rows = List<Row>()
+  for unit, chain in chains {
+    for span in chain.split { rows.push([unit, "{span}", "split: ran too long"]) }
+    if chain.failure is some(reason) {
+      rows.push([unit, "{chain.remaining[0]}", "failed: {reason}"])
+    }
+  }
+
+  rows
+}
+
 fn hours(loss: Loss) -> Hours {
+  // It's the nearest thousandth of an hour, which is 60,000 millionths of a minute.
+  claim 2 * (result.units * 60_000 - loss.units).abs() <= 60_000
+  claim never panics
+
   Hours.from_ratio(loss.units, Loss(60).units, :half_even)
     else panic("there are fewer hours than minutes")
 }
 
 fn percent_of_life(loss: Loss) -> Percent {
+  // It's the nearest millionth of a life, and a life is 10,800,000 minutes.
+  claim 2 * (result.units * 10_800_000 - loss.units).abs() <= 10_800_000
+  claim never panics
+
   Percent.from_ratio(loss.units, Loss(normal_life_hours * 60 / 100).units, :half_even)
     else panic("one percent is more than a minute")
 }

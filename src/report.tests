@@ -51,3 +51,34 @@ test "a simulator's words can't forge a row" {
 test "any total can be printed" (loss: Loss) {
   expect not write(Map.of_pairs([("T1", hour_with([finished(loss)]))])).contains("incomplete")
 }
+
+test "a tie is rounded to the even digit, and printed in full" {
+  expect loss_row("T1", hour_with([finished(0.03)])) == ["T1", "0.000", "0.0000"]
+  expect loss_row("T1", hour_with([finished(0.09)])) == ["T1", "0.002", "0.0000"]
+  expect loss_row("T1", hour_with([finished(5.4)])) == ["T1", "0.090", "0.0000"]
+  expect loss_row("T1", hour_with([finished(16.2)])) == ["T1", "0.270", "0.0002"]
+  expect loss_row("T1", hour_with([finished(9_000_000_000_000)]))
+    == ["T1", "150000000000.000", "83333333.3333"]
+}
+
+test "a unit's pieces are listed in the order that they ran, and units in the fleet's order" {
+  chains: Map<Text, Chain> = Map.of_pairs([
+    ("T9", hour_with([:too_slow, :too_slow, finished(1), finished(1), :too_slow, :failed("oops")])),
+    ("T5", hour_with([finished(1)])),
+    ("T1", hour_with([:failed("no license")])),
+  ])
+  expect write(chains) == """
+    unit  hours lost  % of life
+    T9    incomplete
+    T5         0.017     0.0000
+    T1    incomplete
+
+    unit  piece                                      what happened
+    T9    1970-01-01T00:00:00Z/1970-01-01T01:00:00Z  split: ran too long
+    T9    1970-01-01T00:00:00Z/1970-01-01T00:30:00Z  split: ran too long
+    T9    1970-01-01T00:30:00Z/1970-01-01T01:00:00Z  split: ran too long
+    T9    1970-01-01T00:30:00Z/1970-01-01T00:45:00Z  failed: oops
+    T1    1970-01-01T00:00:00Z/1970-01-01T01:00:00Z  failed: no license
+
+    """
+}
