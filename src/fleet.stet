@@ -43,7 +43,16 @@ fn is_file_name(name: Str) -> Bool {
   not name.is_empty() and not name.contains("/") and not name.contains("\0")
 }
 
+pub spec fn has_distinct_ids(units: [Unit]) -> Bool {
+  every later in 0..units.size {
+    every earlier in 0..later { units[earlier].id != units[later].id }
+  }
+}
+
 pub fn parse(text: Str) -> List<Unit> {
+  // No two units share an id, and so a row of the report.
+  claim if succeeds { result.size > 0 and has_distinct_ids(result) }
+
   options = csv.RecordOptions { allow_missing: ["reading_minutes"], trim_cells: true }
   units = csv.decode<Unit>(text, ',', options)
   if units.is_empty() { fail Problem.no_units }

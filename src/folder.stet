@@ -12,6 +12,8 @@ pub BadFile is Shown {
 }
 
 pub fn read_units(folder: Path) -> List<Unit> {
+  claim if succeeds { fleet.has_distinct_ids(result) }
+
   read(folder, "fleet.csv", text => fleet.parse(text))
 }
 

@@ -5,6 +5,7 @@ import io
 import system
 import unix
 import ./batch { Simulators }
+import ./chain { Chain }
 import ./folder
 import ./processes { Processes }
 import ./protocol
@@ -47,6 +48,13 @@ const exit_bad_input: u8 = 2
 const exit_output_lost: u8 = 3
 
 fn main() -> u8 {
+  // The batch's exit code is the program's, and main prints nothing beside its report.
+  claim every run_fleet returned exit_code { result == exit_code }
+  claim never uses Stdout except [run_fleet, simulate_piece, cli.read, cli.report]
+
+  // Only the batch starts pieces and takes their outcomes, and its claims say how.
+  claim never uses Simulators except [batch.run]
+
   action = cli.read<Action>("fleet-aging") catch e { return cli.report(e) }
   match action {
     :run(fleet_folder, options) => run_fleet(fleet_folder.path(), options)
@@ -55,6 +63,34 @@ fn main() -> u8 {
 }
 
 fn run_fleet(fleet_folder: Path, options: RunOptions) -> u8 {
+  // There's one batch, of every unit in fleet.csv, over the year that was asked for.
+  claim batch.run.calls.size <= 1
+  claim before batch.run(ids, quarters, _) {
+    any folder.read_units(path) returned units {
+      path == fleet_folder and ids.keys() == units.map(unit => unit.id)
+    }
+      and spans.read_utc_offset(options.utc_offset) is some(offset)
+      and quarters == spans.quarters(options.year, offset)
+  }
+
+  // It exits with 0 only if every unit has a total, and the whole report was printed.
+  claim if result == 0 {
+    any batch.run returned chains {
+      is_complete(chains) and io.printed() == report.write(chains).bytes
+    }
+  }
+
+  // Unless the output is lost, a batch that ends has its report printed, with 0 or 1 to say if it's
+  // complete.
+  claim every batch.run returned chains {
+    if io.write_stdout failed _ {
+      result == 3
+    } else {
+      io.printed() == report.write(chains).bytes
+        and result == if is_complete(chains) { 0 } else { 1 }
+    }
+  }
+
   utc_offset = spans.read_utc_offset(options.utc_offset)
     else return cli.report(cli.invalid("fleet-aging", "--utc-offset must be like -05:00 or +01:00"))
   units = folder.read_units(fleet_folder) catch e { return complain(exit_bad_input, "{e}") }
@@ -64,16 +100,25 @@ fn run_fleet(fleet_folder: Path, options: RunOptions) -> u8 {
   }
 
   var ids = Set<Text>()
-  for unit in units { ids.add(unit.id) }
+  for at, unit in units {
+    invariant ids.keys() == units[..at].map(added => added.id)
+
+    ids.add(unit.id)
+  }
+
   quarters = spans.quarters(options.year, utc_offset)
   with Simulators = Processes.new(program, fleet_folder, options.time_limit) {
     chains = batch.run(ids, quarters, options.jobs else Process.cpu_count()) catch _ {
       return complain(exit_incomplete, "the batch was interrupted")
     }
 
-    is_complete = chains.all((_, chain) => chain.total() is not none)
-    print_and_exit(if is_complete { 0 } else { exit_incomplete }, report.write(chains))
+    has_all_totals = chains.all((_, chain) => chain.total() is not none)
+    print_and_exit(if has_all_totals { 0 } else { exit_incomplete }, report.write(chains))
   }
+}
+
+spec fn is_complete(chains: Map<Text, Chain>) -> Bool {
+  every _, chain in chains { chain.total() is not none and chain.failure is none }
 }
 
 fn simulate_piece(fleet_folder: Path, options: SimulateOptions) -> u8 {

@@ -88,6 +88,15 @@ test "output that's lost isn't a success" with scenarios {
   })
 }
 
+test "a report that's lost isn't a success" with scenarios {
+  with_grid(() => {
+    write_file("grid/fleet.csv", fleet_csv.lines()[..2].join("\n"))
+    process = start_command("run grid --year 2026")
+    process.close_output()
+    expect process.wait_for_exit(1m) == 3
+  })
+}
+
 test "a year at rated load costs a year of life" with scenarios {
   with_grid(() => {
     stdout = """
