@@ -122,6 +122,16 @@ spec fn is_complete(chains: Map<Text, Chain>) -> Bool {
 }
 
 fn simulate_piece(fleet_folder: Path, options: SimulateOptions) -> u8 {
+  // It exits with 0 only after it has printed the model's result for the piece that was asked for.
+  claim if result == 0 {
+    any folder.read_model(path, id) returned model {
+      path == fleet_folder
+        and id == options.unit
+        and model.run(options.span, options.start()) returns run
+        and io.printed() == (protocol.write_answer(options.unit, options.span, run) + "\n").bytes
+    }
+  }
+
   model = folder.read_model(fleet_folder, options.unit) catch e {
     return complain(exit_bad_input, "{e}")
   }

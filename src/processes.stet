@@ -36,6 +36,10 @@ pub Processes is Simulators {
   }
 
   fn wait(edit self) -> Simulators.wait {
+    claim if result is :ended(ended) {
+      last Processes.handle returned some(handled) and handled == ended
+    }
+
     while not tasks.is_canceled() {
       while @running.next() is some(event) {
         if @handle(event) is some(ended) { return :ended(ended) }
@@ -60,6 +64,19 @@ fn Processes.command(self, job: Job) -> Command {
 }
 
 fn Processes.handle(edit self, event: children.Event<Job>) -> Ended? {
+  // A job ends only when its own process has exited, and is judged by that status and its own
+  // output.
+  claim if event is :exited(job, exit) {
+    result == Ended { job, outcome: outcome_of(job, exit.status, (old @printed)[job]) }
+  } else {
+    result is none
+  }
+
+  // What one process does never changes what's kept of another's output.
+  claim every other: Job {
+    other == job_of(event) or @printed.get(other) == (old @printed).get(other)
+  }
+
   match event {
     :output(job, bytes) => {
       edit output = @printed[job].output
@@ -80,10 +97,28 @@ fn Processes.handle(edit self, event: children.Event<Job>) -> Ended? {
   none
 }
 
+spec fn job_of(event: children.Event<Job>) -> Job {
+  match event {
+    :output(job, _) | :error(job, _) | :writable(job) | :exited(job, _) => job
+  }
+}
+
 fn outcome_of(job: Job, status: exec.ExitStatus, printed: Printed) -> Outcome {
   // Whatever a process printed, it counts only if the process then exited successfully.
   claim if result is :finished(_) { status is :exited(0) }
   claim if result is :too_slow { status is :timed_out }
+
+  // What counts is the process's own answer for this job, and a good answer is never thrown away.
+  spec is_flood = printed.output.size > max_output_bytes
+  claim if status is :exited(0)
+      and not is_flood
+      and protocol.read_answer(job.unit, job.piece.span, printed.output) returns run {
+    result == :finished(run)
+  } else if status is :timed_out and not is_flood {
+    result is :too_slow
+  } else {
+    result is :failed(_)
+  }
 
   if printed.output.size > max_output_bytes { return :failed("it printed too much") }
   ending: Text = match status {

@@ -32,6 +32,18 @@ pub fn write_answer(unit: Str, span: Span, run: Run) -> Text {
 }
 
 pub fn read_answer(unit: Str, span: Span, output: [u8]) -> Run {
+  // It accepts just the answers to this question, and changes none of their numbers.
+  claim if json.decode<Answer>(output) returns answer
+      and answer.unit == unit
+      and answer.span == span {
+    succeeds
+      and result.end.oil_c == answer.oil_c
+      and result.end.winding_c == answer.winding_c
+      and result.loss == answer.loss_minutes
+  } else {
+    fails
+  }
+
   answer = json.decode<Answer>(output) catch e { fail BadAnswer.unreadable("{e}") }
   if answer.unit != unit or answer.span != span { fail BadAnswer.other_piece }
   end = Temperatures { oil_c: answer.oil_c, winding_c: answer.winding_c }
