@@ -47,7 +47,22 @@ fn parse<Row: csv.Csv + Owned>(text: Str, to_reading: fn(Row) -> Reading) -> Ser
 
 // The latest reading that isn't after `moment`, unless it's already `lifetime` old.
 pub fn Series.at(self, moment: Moment, lifetime: Duration) -> F64? {
+  // No value comes from the future, from a reading that was replaced, or from one that's too old.
+  claim if result is some(value) {
+    any used in @readings {
+      identical(used.value, value)
+        and used.covers(moment, lifetime)
+        and every other in @readings { other.time <= used.time or other.time > moment }
+    }
+  } else {
+    every reading in @readings { not reading.covers(moment, lifetime) }
+  }
+
   taken = @readings.partition_point(reading => reading.time <= moment)
   latest = try @readings[..taken].last()
   if moment - latest.time < lifetime { latest.value } else { none }
+}
+
+pub spec fn Reading.covers(self, moment: Moment, lifetime: Duration) -> Bool {
+  @time <= moment and moment - @time < lifetime
 }

@@ -74,6 +74,11 @@ pub fn read_utc_offset(text: Str) -> time.Offset? {
 pub fn quarters(year: Year, utc_offset: time.Offset) -> List<Span> {
   claim result.size == 4 and is_unbroken(result)
 
+  // They begin at local midnight on the first of January, and have every minute of the year.
+  spec leap_days = if year % 4 == 0 and (year % 100 != 0 or year % 400 == 0) { 1 } else { 0 }
+  claim result[0].from + utc_offset == time.Date { year, month: 1, day: 1 }.day_number() * 24 * 60
+  claim result[3].to - result[0].from == (365 + leap_days) * 24 * 60
+
   january = first_minute(year, 1, utc_offset)
   april = first_minute(year, 4, utc_offset)
   july = first_minute(year, 7, utc_offset)
