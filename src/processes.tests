@@ -38,6 +38,13 @@ test "a simulator is told its unit, its span and any temperatures" {
   ]
 }
 
+test "a simulator is told its temperatures to the last digit" (start: Temperatures) {
+  Exec.register("sim", Script {})
+  _ = run_all([Job { ..job, piece: Piece { span: hour, start } }])
+  told = Exec.calls[0][4..6].map(word => thermal.Millionths.read(word.cut('=').1 else ""))
+  expect told == [start.oil_c, start.winding_c]
+}
+
 test "an answer may come in parts, just inside the time limit" {
   script = Script { steps: [:stdout(answer[..20]), :sleep(59s), :stdout(answer[20..])] }
   expect outcome_with(script) == :finished(result)
@@ -47,6 +54,34 @@ test "an answer doesn't count unless the process then exits successfully" {
   expect outcome_with(Script { steps: [:stdout(answer)], code: 7 }) == :failed("exit code 7")
   hangs = Script { steps: [:stdout(answer), :sleep(1h)], ignores_signals: true }
   expect outcome_with(hangs) == :too_slow
+}
+
+test "a process is killed the moment that its time is up, even if it ignores signals" {
+  began = Clock.monotonic()
+  expect outcome_with(Script { steps: [:sleep(1h)], ignores_signals: true }) == :too_slow
+  expect 1m <= Clock.monotonic() - began < 1m + 100ms
+}
+
+test "each piece has the whole time limit, from its own start" {
+  Exec.register("sim", Script { steps: [:sleep(1h)] }, ["--unit=T2"])
+  Exec.register("sim", Script { steps: [:sleep(59s), :stdout(answer)] }, ["--unit=T1"])
+  slow = Job { ..job, unit: "T2" }
+  with Simulators = Processes.new("sim", "grid", 1m) {
+    expect Simulators.start(slow) is :started
+    _ = tasks.sleep(30s)
+    expect Simulators.start(job) is :started
+    expect Simulators.wait() == :ended(Ended { job: slow, outcome: :too_slow })
+    expect Simulators.wait() == :ended(Ended { job, outcome: :finished(result) })
+  }
+}
+
+test "a wait that's canceled gives no outcome" {
+  Exec.register("sim", Script { steps: [:stdout(answer), :sleep(1h)] })
+  with Simulators = Processes.new("sim", "grid", 1m) {
+    expect Simulators.start(job) is :started
+    _ = tasks.within(1s, () => Simulators.wait())
+    expect Simulators.wait.calls[0].result is some(:canceled | :timed_out)
+  }
 }
 
 test "a successful exit doesn't count without an answer" {
@@ -65,7 +100,17 @@ test "a failure is explained by the last line of errors" {
 
 test "a simulator that floods its output is stopped, and isn't run again" {
   script = Script { steps: [:stdout(" ".repeat(2 << 20)), :sleep(1h)] }
+  began = Clock.monotonic()
   expect outcome_with(script) == :failed("it printed too much")
+  expect Clock.monotonic() - began < 10s
+}
+
+test "a simulator may print 1 MiB, and no more" {
+  (size, outcome) = each(
+    (1 << 20, Outcome.finished(result)),
+    ((1 << 20) + 1, Outcome.failed("it printed too much")),
+  )
+  expect outcome_with(Script { steps: [:stdout(answer.pad_start(size))] }) == outcome
 }
 
 test "a simulator that can't start is a failed piece" {
@@ -79,6 +124,28 @@ test "a slow process doesn't hold up the others, and their output isn't mixed" {
   other = Job { ..job, unit: "T2" }
   expect run_all([job, other])
     == [Ended { job: other, outcome: :finished(result) }, Ended { job, outcome: :too_slow }]
+}
+
+test "answers that arrive in turns are each kept whole" {
+  jobs = [0, 1, 2].map(number => Job { ..job, unit: "T{number}" })
+  for number, each_job in jobs {
+    text = protocol.write_answer(each_job.unit, hour, Run { ..result, loss: thermal.Loss(number) })
+    steps: List<exec.ScriptStep> = [
+      :stdout(text[..10]),
+      :stderr("a warning\n"),
+      :sleep(1s),
+      :stdout(text[10..90]),
+      :sleep(1s),
+      :stdout(text[90..]),
+    ]
+    Exec.register("sim", Script { steps }, ["--unit={each_job.unit}"])
+  }
+
+  ends = simulate(only: [], () => run_all(jobs))
+  for number, each_job in jobs {
+    outcome = Outcome.finished(Run { ..result, loss: thermal.Loss(number) })
+    expect ends.has(Ended { job: each_job, outcome })
+  }
 }
 
 // Each piece costs one minute of life for each of its minutes.
