@@ -63,6 +63,20 @@ test "simulate starts from the temperatures that it's given" with scenarios {
   })
 }
 
+test "simulate uses the unit's own rating, load and weather" with scenarios {
+  with_grid(() => {
+    // T11 comes first, and is at its own rated load in air that's 15 degrees warmer.
+    [header, t1, ..] = fleet_csv.lines() else panic("it has two units")
+    write_file("grid/fleet.csv", "{header}\nT11,south,onan,10,40,25,4,180,5,60\n{t1}\n")
+    write_file("grid/load/T11.csv", "time,load_mva\n2026-01-01T00:00:00Z,10\n")
+    write_file("grid/weather/south.csv", "time,ambient_c\n2026-01-01T00:00:00Z,45\n")
+    expect run_command("simulate grid --unit T1 --span {first_hour}").stdout
+      .contains(`"oil_c":80.000000,"winding_c":110.000000`)
+    expect run_command("simulate grid --unit T11 --span {first_hour}").stdout
+      .contains(`"oil_c":85.000000,"winding_c":110.000000`)
+  })
+}
+
 test "simulate says what's wrong with the records" with scenarios {
   with_grid(() => {
     expect run_command("simulate grid --unit T9 --span {first_hour}")
@@ -150,6 +164,16 @@ test "slow quarters are split, and the loss is that of one unbroken run" with sc
       "T1    2026-07-01T00:00:00Z/2026-10-01T00:00:00Z  split: ran too long",
       "T1    2026-10-01T00:00:00Z/2027-01-01T00:00:00Z  split: ran too long",
     ]
+
+    // The piece from mid-August was told an unbroken run's temperatures, to the last digit.
+    until_august = Span { ..whole, to: (year[2].from + year[2].to) / 2 }
+    answer = run_command("simulate grid --unit T1 --span {until_august}").stdout
+    end = protocol.read_answer("T1", until_august, answer).end
+    expect Exec.calls[4][3..6] == [
+      "--span=2026-08-16T00:00:00Z/2026-10-01T00:00:00Z",
+      "--oil-c={end.oil_c}",
+      "--winding-c={end.winding_c}",
+    ]
   })
 }
 
@@ -181,6 +205,53 @@ test "a simulator that always hangs is halved down to a minute, and then fails" 
   })
 }
 
+test "as many simulators run at once as --jobs says, or else one for each core" with scenarios {
+  (option, expected) = each(("-j 1", 1), ("--jobs 3", 3), ("--jobs 11", 10), ("", 7))
+  with_grid(() => {
+    rows = List.filled_by(10, number => "U{number},north,onan,40,50,30,4,180,5,60\n")
+    write_file("grid/fleet.csv", fleet_csv.lines()[0] + "\n" + rows.join(""))
+    Process.cpu_count.answer_next(7)
+    Exec.register("stuck", exec.Script { steps: [:sleep(24h)] })
+    process = start_command("run grid --year 2026 --simulator stuck {option}")
+    scenarios.wait(10s)
+    expect Exec.calls.size == expected
+    process.signal(:kill)
+  })
+}
+
+test "without --time-limit, a piece is split after a minute" with scenarios {
+  with_grid(() => {
+    Exec.register("stuck", exec.Script { steps: [:sleep(24h)] })
+    process = start_command("run grid --year 2026 --simulator stuck -j 1")
+    scenarios.wait(59s)
+    expect Exec.calls.size == 1
+    scenarios.wait(2s)
+    expect Exec.calls.size == 2
+    process.signal(:kill)
+  })
+}
+
+test "a mistake in a station's file, even outside the year, fails only its own units"
+    with scenarios {
+  with_grid(() => {
+    write_file("grid/fleet.csv", fleet_csv.replace("T1,north", "T1,south"))
+    write_file(
+      "grid/weather/south.csv",
+      "time,ambient_c\n2020-01-02T00:00:00Z,30\n2020-01-01T00:00:00Z,30\n2026-01-01T00:00:00Z,30\n",
+    )
+    stdout = """
+      unit  hours lost  % of life
+      T1    incomplete
+      T2      8760.000     4.8667
+
+      unit  piece                                      what happened
+      T1    2026-01-01T00:00:00Z/2026-04-01T00:00:00Z  failed: exit code 2: fleet-aging: weather/south.csv: line 3: the time isn't later than the one above it
+
+      """
+    expect run_command("run grid --year 2026") == CommandResult { exit_code: 1, stdout }
+  })
+}
+
 test "a bad fleet or option starts nothing" with scenarios {
   with_grid(() => {
     Exec.only_scripts = true
@@ -188,6 +259,8 @@ test "a bad fleet or option starts nothing" with scenarios {
       == complaint(2, "absent can't be run: no such file or folder")
     expect run_command("run nowhere --year 2026")
       == complaint(2, "fleet.csv: no such file or folder")
+    write_file("twice/fleet.csv", fleet_csv.replace("T2", "T1"))
+    expect run_command("run twice --year 2026") == complaint(2, "fleet.csv: T1 is listed twice")
     for option in ["--year 0", "--year 2026 -j 0", "--year 2026 --time-limit 0s"] {
       result = run_command("run grid {option}")
       expect result.exit_code == 2 and result.stderr.contains("must be")
