@@ -28,6 +28,11 @@ test "a unit may say how long its readings last" {
   expect parse("{header},reading_minutes\n{rows}").map(unit => unit.reading_minutes) == [1440, 15]
 }
 
+test "a reading has to last at least a minute" {
+  text = "{header},reading_minutes\nA,n,onan,1,1,1,1,1,1,{each(0, -1)}\n"
+  expect parse(text) fails csv.RecordError { line: 2, .. }
+}
+
 test "a fleet needs units, each listed once" {
   expect complaint("") == "it lists no units"
   expect complaint("A,n,onan,1,1,1,1,1,1\nA,s,odaf,2,2,2,2,2,2\n") == "A is listed twice"

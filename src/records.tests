@@ -29,6 +29,13 @@ test "a recorder's code for no reading isn't weather" {
   ) fails csv.RecordError { line: 2, .. }
 }
 
+test "the air may be from -100 to 100" {
+  (inside, outside) = each((-100.0, -100.1), (100.0, 100.1))
+  start = "time,ambient_c\n1970-01-01T00:00:00Z"
+  expect parse_weather("{start},{inside}\n").at(minute(0), 1h) == inside
+  expect parse_weather("{start},{outside}\n") fails csv.RecordError { line: 2, .. }
+}
+
 test "the search agrees with a look at every reading" (times: List<u8>, now: u8, lifetime: u8) {
   taken = Set.of(times).keys().sorted()
   series = Series { readings: taken.map(at => Reading { time: minute(at), value: F64(at) }) }

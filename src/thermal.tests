@@ -82,3 +82,54 @@ test "two pieces equal one run" (loads: [Mva; 3], cut: Cut) {
   second = model.run(minutes(cut, 180), first.end)
   expect model.run(minutes(0, 180), none) == Run { end: second.end, loss: first.loss + second.loss }
 }
+
+test "a reading that's taken during a minute is first used in the next" {
+  late = Reading { time: spans.start_of(30) + each(1s, 59s), value: 1e6 }
+  steady = at_30_degrees([40.0])
+  model = each(
+    Model { ..steady, load: Series { readings: steady.load.readings + [late] } },
+    Model { ..steady, weather: Series { readings: steady.weather.readings + [late] } },
+  )
+  expect model.run(minutes(0, 60), none) fails :out_of_range(31)
+}
+
+test "temperatures may be from -100 to 300" {
+  // With no load, the oil settles at 10 degrees over the air, and so does the winding.
+  idle = Model { ..at_30_degrees([0.0]), unit: Unit { ..unit, cooling: :odaf } }
+  (inside, outside) = each((-110.0, -110.001), (290.0, 290.001))
+  end = Model { ..idle, weather: hourly([inside]) }.run(minutes(0, 1), none).end
+  expect F64(end.oil_c) == inside + 10.0 and end.winding_c == end.oil_c
+  expect Model { ..idle, weather: hourly([outside]) }.run(minutes(0, 1), none) fails :out_of_range(
+    0
+  )
+}
+
+type Air = Int where -40 <= it <= 45
+data Hour { load_mva: Mva, air_c: Air }
+
+// The standard's equations for `unit`, in floats that are never rounded.
+fn plain_loss(hours: [Hour], start: Temperatures) -> F64 {
+  var oil = F64(start.oil_c), rise = F64(start.winding_c) - oil, loss = 0.0
+  for hour in hours {
+    share = F64(hour.load_mva) / 40.0
+    steady_oil = F64(hour.air_c) + 50.0 * ((4.0 * share * share + 1.0) / 5.0).pow(0.8)
+    for _ in 0..60 {
+      oil += (steady_oil - oil) * (1.0 - (-1.0 / 180.0).exp())
+      rise += (30.0 * share.pow(1.6) - rise) * (1.0 - (-1.0 / 5.0).exp())
+      loss += (15_000.0 / 383.0 - 15_000.0 / (oil + rise + 273.0)).exp()
+    }
+  }
+
+  loss
+}
+
+test "under changing load and weather, the loss is that of the plain equations" (hours: [Hour; 4]) {
+  load = hourly(hours.map(hour => F64(hour.load_mva)))
+  weather = hourly(hours.map(hour => F64(hour.air_c)))
+  loss = F64(Model { unit, load, weather }.run(minutes(0, 240), rated).loss)
+
+  // Each minute's loss is rounded by up to half a millionth. Its temperatures' roundings add up to
+  // under 0.0001 degrees, and a degree changes the rate by less than 30%.
+  expected = plain_loss(hours, rated)
+  expect (loss - expected).abs() <= 240.0 * 5e-7 + expected * 3e-5
+}
