@@ -60,6 +60,9 @@ test "a process is killed the moment that its time is up, even if it ignores sig
   began = Clock.monotonic()
   expect outcome_with(Script { steps: [:sleep(1h)], ignores_signals: true }) == :too_slow
   expect 1m <= Clock.monotonic() - began < 1m + 100ms
+
+  // A fake process can't start others, so this checks that those would get no more time either.
+  expect Exec.start_settings[0].group == :tree(0s)
 }
 
 test "each piece has the whole time limit, from its own start" {

@@ -42,11 +42,14 @@ diff expected report
 test "$code" = 1
 hung_process_is_gone
 
-# A batch that's killed prints no report, and takes its simulators with it.
-rm hung
-"$PROGRAM" run grid --year 2026 --simulator ./simulator > report &
-batch=$!
-eventually test -s hung
-kill -KILL $batch
-eventually hung_process_is_gone
-test ! -s report
+# A batch that's stopped or killed prints no report, and takes its simulators with it.
+for signal in TERM KILL; do
+  rm hung
+  "$PROGRAM" run grid --year 2026 --simulator ./simulator > report &
+  batch=$!
+  eventually test -s hung
+  kill -$signal $batch
+  if wait $batch; then echo "it exited with 0 after SIG$signal"; exit 1; fi
+  eventually hung_process_is_gone
+  test ! -s report
+done
