@@ -48,8 +48,9 @@ const exit_bad_input: u8 = 2
 const exit_output_lost: u8 = 3
 
 fn main() -> u8 {
-  // The batch's exit code is the program's, and main prints nothing beside its report.
+  // Each command's exit code is the program's, and main adds nothing to its output.
   claim every run_fleet returned exit_code { result == exit_code }
+  claim every simulate_piece returned exit_code { result == exit_code }
   claim never uses Stdout except [run_fleet, simulate_piece, cli.read, cli.report]
 
   // Only the batch starts pieces and takes their outcomes, and its claims say how.
