@@ -65,19 +65,32 @@ It answers with the end temperatures and the loss:
 A span's last time is left out of it, and the year's first piece gets no temperatures. A program that's named by `--simulator` gets the same arguments, from `simulate` on. It has to print just such an answer, with at most six decimal places, and exit with 0. Its pieces add up to its own unbroken run only if those two temperatures are all the state that it has.
 
 ## What's proved, and what's tested
-Proved, for every input:
+Proved of the batch, whatever its simulators report and in whatever order:
 - A piece's two halves cover its minutes exactly, with no gap or overlap. Only a single minute can't be split.
-- Apart from the year's first, the batch starts a piece only after it has been told that its predecessor finished, and with the temperatures that it reported. A process counts as finished only if it exited with 0.
-- A unit's total is the sum over pieces that cover every minute of its quarters once.
-- If each piece's result is what the built-in model gives for the same records, that total equals one unbroken run's to the last digit, however the year was split.
-- A unit with a failed piece has no total, and its row is made with "incomplete" in place of numbers.
-- When the batch ends, every unit has a total or a failure.
+- Apart from the year's first, a piece starts only after its predecessor was reported finished, and with the temperatures that it reported. A piece that ran too long is followed by its own first half.
+- A unit never has two pieces running, no piece is started twice, and none starts after its unit has failed.
+- No more pieces run at once than the batch was told to allow, and when it ends, every one that it started has been reported.
+- A unit's total is the sum of the losses that were reported for that unit, over pieces that cover every minute of the year once.
+- If each of those results is what the built-in model gives for the same records, the total equals one unbroken run's to the last digit, however the year was split.
+- When the batch ends, a unit has no total just if one of its own pieces failed, one of its single minutes ran too long, or its sum is too large to count.
 
-Only tested:
-- The model's equations, against values worked out by hand and a separate version in Python. They haven't been compared with a real transformer or another maker's simulator.
-- Starting and stopping the processes, the time limit, the limit on how many run at once, and passing temperatures and losses between processes with no digit lost.
-- That the batch does end, and that it records each process's outcome against the right piece.
-- Reading the files, finding the reading for a minute, and the dates of the quarters.
-- The rest of the report: turning a total into hours and percent, and listing the split and failed pieces.
+Proved of what's printed:
+- The batch is given every unit that was read from fleet.csv, and the whole year from local midnight on 1 January.
+- Each unit has one row, in that order, with its own total or else "incomplete" and no number. Hours and percent are rounded to the nearest last digit.
+- Every piece that was split or failed has a row, and no other piece has one. A failed process's row has the reason that was reported for it.
+- Once its options are read, `run` exits with 0 only if every unit has a total and that report was written. If the batch ends and the report is written, it exits with 0 or 1 as above.
 
-Checked on every answer: that it's for the unit and span that were asked for, and that its numbers are in range.
+Proved of a single piece:
+- It counts as finished just if its process exited with 0 and printed an answer for that unit and span, of at most 1 MiB. The numbers are kept as they were read.
+- Once its options are read, `simulate` exits with 0 only after it has written the model's result.
+- Looking up a reading gives the latest one at or before the time that's asked for, unless that one is too old.
+
+The proofs stop at the processes, the files and the text. These are only tested:
+- The model's equations, and the times at which it looks up readings, against values worked out by hand and plain versions in Stet and Python. They haven't been compared with a real transformer or another maker's simulator.
+- Starting each process with the right arguments, collecting its output, and stopping it and whatever it started.
+- That the batch does end, and that it follows `--jobs` and `--time-limit`.
+- Writing temperatures and losses as text and reading them back with no digit lost. So it's only tested that what reaches the batch is the model's result.
+- Reading the command line and the files, choosing a unit's files, and the dates on which the last three quarters begin.
+- Laying the report's rows out as text, and the order of the split and failed pieces.
+
+Checked as it runs: that each answer is for the unit and span that were asked for, and that its numbers are in range, or else the piece fails. An outcome for a piece that isn't running would be a bug, and stops the program with no report.
