@@ -120,6 +120,22 @@ test "a simulator that can't start is a failed piece" {
   expect outcome_with(Script { runnable: false }) == :failed("the simulator isn't a program")
 }
 
+test "a piece doesn't fail because another is using the last open files" {
+  other = Job { ..job, unit: "T2" }
+  for unit in ["T1", "T2"] {
+    steps: List<exec.ScriptStep> = [:sleep(59s), :stdout(protocol.write_answer(unit, hour, result))]
+    Exec.register("sim", Script { steps }, ["--unit={unit}"])
+  }
+
+  with Simulators = Processes.new("sim", "grid", 1m) {
+    expect Simulators.start(job) is :started
+    Exec.spawn.answer_next(:failed(:too_many))
+    expect Simulators.start(other) is :started
+    expect Simulators.wait() == :ended(Ended { job, outcome: :finished(result) })
+    expect Simulators.wait() == :ended(Ended { job: other, outcome: :finished(result) })
+  }
+}
+
 test "a slow process doesn't hold up the others, and their output isn't mixed" {
   other_answer = protocol.write_answer("T2", hour, result)
   Exec.register("sim", Script { steps: [:stdout(answer[..20]), :sleep(1h)] }, ["--unit=T1"])

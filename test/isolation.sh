@@ -22,16 +22,11 @@ chmod +x untidy
 "$PROGRAM" run grid --year 2026 --simulator ./untidy --jobs 12 > report
 diff untroubled report
 
-# With too few open files for --jobs, each unit has its usual total, or says why it has none.
-code=0
-(ulimit -n 32; exec "$PROGRAM" run grid --year 2026 --jobs 12) > report || code=$?
-test "$code" = 1
-losses untroubled > expected
-for unit in $(losses report | sed -n 's/ incomplete$//p'); do
-  grep -q "^$unit .* failed: the simulator didn't start" report
-  sed -i "s/^$unit .*/$unit incomplete/" expected
+# With too few open files for --jobs, the report is still the same.
+for limit in 20 32; do
+  (ulimit -n $limit; exec "$PROGRAM" run grid --year 2026 --jobs 12) > report
+  diff untroubled report
 done
-losses report | diff expected -
 
 # A link that leads out of the fleet's folder fails its own unit, and no other.
 mv grid/load/T5.csv outside.csv
