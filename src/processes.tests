@@ -1,5 +1,6 @@
 import exec { FakeExec, FakeStreams, Script, Scripts }
 import net
+import ./chain { Chain }
 import ./protocol { Piece }
 import ./spans { Span }
 import ./thermal { Run, Temperatures }
@@ -198,4 +199,75 @@ test "whichever processes die or hang, a unit has its whole total or a failed pi
   for _, chain in chains {
     expect chain.total() == if chain.failure is none { 7 } else { none }
   }
+}
+
+// A system that refuses to start a process while `room` of them are running.
+data SmallSystem { room: Size, refusal: system.FsError }
+
+SmallSystem is Exec {
+  fn spawn(self, command: Command, options: exec.Start) -> Exec.spawn {
+    gone = Exec.wait.calls.count(call => call.result is some(:exited(_) | :killed(_)))
+    if Exec.calls.size - gone >= @room { return :failed(@refusal) }
+    match exec.start(command, options) {
+      :started(child) => :started(child)
+      :not_runnable => :not_runnable
+      :failed(cause) => :failed(cause)
+    }
+  }
+
+  // These two can't be forwarded.
+  fn find(self, _command: Command, _options: exec.Start) -> Exec.find { panic("it isn't used") }
+  fn replace(self, _command: Command, _options: exec.Start) -> Exec.replace { panic("nor is this") }
+
+  forward report_invalid, stream, wait, wait_without_reaping, defer_reaping, killed_leftovers
+  forward wait_for_any, has_ended, resource_usage, signal, attach_to_task, pid, standard_stream
+  forward inherited, open_stream, adopt_orphans, adopted, unreaped, take_adopted, signal_adopted
+  forward reap, modes, set_modes, resize, window_size, control_line, line_status, foreground
+  forward set_foreground, reclaim_foreground, pipe, open_terminal, terminal_name, from_file
+  forward from_file_at_end, sandbox_replacement
+}
+
+// How a unit's simulator treats the first of its two quarters.
+type Habit = finishes | hangs | crashes
+type Few = Int where 1 <= it <= 5
+
+const two_quarters: List<Span> = [Span { from: 0, to: 3 }, Span { from: 3, to: 7 }]
+
+// Too many open files, too many processes, or no space.
+fn each_refusal() -> system.FsError { each(:too_many, :busy, :full) }
+
+fn run_in(small_system: SmallSystem, habits: [Habit], slots: Few) -> List<Chain> {
+  units = List.filled_by(habits.size, number => "T{number}")
+  for number, unit in units {
+    for quarter in two_quarters { register_answers(unit, quarter.from, quarter.to) }
+    first = ["--unit={unit}", "--span={two_quarters[0]}"]
+    match habits[number] {
+      :finishes => {}
+      :hangs => Exec.register("sim", Script { steps: [:sleep(1h)] }, first)
+      :crashes => Exec.register("sim", Script { code: 7 }, first)
+    }
+  }
+
+  with Exec = small_system, Simulators = Processes.new("sim", "grid", 1m) {
+    batch.run(Set.of(units), two_quarters, slots).values()
+  }
+}
+
+test "if there's room for one process, a unit's result depends on its own simulator alone" (
+  habits: [Habit; 5],
+  slots: Few,
+  room: Few,
+) {
+  chains = run_in(SmallSystem { room, refusal: each_refusal() }, habits, slots)
+  for number, habit in habits {
+    expect chains[number].failure == if habit is :crashes { "exit code 7" } else { none }
+    expect chains[number].total() == if habit is :crashes { none } else { 7 }
+    expect chains[number].split == two_quarters[..if habit is :hangs { 1 } else { 0 }]
+  }
+}
+
+test "if there's no room for any process, each unit fails and says why" (slots: Few) {
+  refusal = each_refusal()
+  chains = run_in(SmallSystem { room: 0, refusal }, [Habit.finishes; 5], slots)
+  expect chains.count(chain => chain.failure == "the simulator didn't start: {refusal}") == 5
 }
