@@ -15,7 +15,8 @@
 6. Every transformer is in the report, and so is every piece that was split or failed. One transformer's trouble doesn't change another's result.
 
 ## Other rules
-- After a piece fails, the rest of that unit's year isn't run. Only a piece that ran too long is tried again, and one that couldn't start, as when `--jobs` needs more open files than the system allows, has failed.
+- After a piece fails, the rest of that unit's year isn't run. Only a piece that ran too long is run again.
+- If the system has too few open files or processes for `--jobs`, a piece waits until another has ended, and its time limit begins when it does start. It fails if there's no room for it even with no other running.
 - The time limit is wall-clock time, and each half gets all of it. A piece that's over it is killed at once, with every process that it started, even if it has already printed its answer.
 - If a piece has an odd number of minutes, its second half gets the extra one.
 - Units are reported in the order of fleet.csv, and a unit's pieces in the order that they ran. The report's times are in UTC, whatever `--utc-offset` is.

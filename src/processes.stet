@@ -15,8 +15,9 @@ pub type Processes {
   program: Setting,
   folder: Path,
   time_limit: Duration,
+  waiting: List<Job> = [],  // The system has had no room for these yet.
   running: Children<Job>,
-  printed: Map<Job, Printed> = Map(),
+  printed: Map<Job, Printed> = Map(),  // It has each job of `running`, until that's reported.
 }
 
 data Printed { output: List<u8> = [], errors: List<u8> = [] }
@@ -27,11 +28,8 @@ pub fn Processes.new(program: Setting, folder: Path, time_limit: Duration) -> Pr
 
 pub Processes is Simulators {
   fn start(edit self, job: Job) -> Simulators.start {
-    // The simulator may be a script. In a tree, stopping it also stops whatever it started.
-    options = exec.Start { output: :pipe, error: :pipe, group: :tree(0s) }
-    started = exec.start(@command(job), options)
-    if not @running.add(job, started, @time_limit) { panic("a job isn't started twice") }
-    @printed[job] = Printed {}
+    @waiting.push(job)
+    @start_waiting()
     :started
   }
 
@@ -42,13 +40,35 @@ pub Processes is Simulators {
 
     while not tasks.is_canceled() {
       while @running.next() is some(event) {
-        if @handle(event) is some(ended) { return :ended(ended) }
+        ended = @handle(event) else continue
+        @start_waiting()
+        return :ended(ended)
       }
 
       @running.wait()
     }
 
     :canceled
+  }
+}
+
+// Starts as many of the waiting jobs as the system has room for, oldest first.
+fn Processes.start_waiting(edit self) {
+  // No job is forgotten, and none is left waiting unless there's a process to wait for.
+  claim every job in old @waiting { @waiting.has(job) or @printed.has(job) }
+  claim @waiting.is_empty() or not @printed.is_empty()
+
+  // The simulator may be a script. In a tree, stopping it also stops whatever it started.
+  options = exec.Start { output: :pipe, error: :pipe, group: :tree(0s) }
+  while not @waiting.is_empty() {
+    started = exec.start(@command(@waiting[0]), options)
+
+    // The others may be using all the open files or processes, which isn't this job's fault.
+    if started is :failed(cause) and cause.is_transient() and not @printed.is_empty() { return }
+
+    job = @waiting.remove(0)
+    if not @running.add(job, started, @time_limit) { panic("a job isn't started twice") }
+    @printed[job] = Printed {}
   }
 }
 
