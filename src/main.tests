@@ -77,6 +77,22 @@ test "simulate uses the unit's own rating, load and weather" with scenarios {
   })
 }
 
+test "an id or a station keeps its bytes, in a file's name and in an argument" with scenarios {
+  // In a path or an argument, this character would stand for the lone byte 0x80.
+  name = "T\u{10FE80}"
+  file = "{system.decode_file_name(name.bytes)}.csv"
+  with_grid(() => {
+    write_file(
+      "grid/fleet.csv",
+      fleet_csv.lines()[..2].join("\n").replace(each("T1", "north"), name),
+    )
+    write_file("grid/load/{file}", "time,load_mva\n2026-01-01T00:00:00Z,40\n")
+    write_file("grid/weather/{file}", "time,ambient_c\n2026-01-01T00:00:00Z,30\n")
+    expect run_command("run grid --year 2026").stdout.contains("8760.000")
+    expect system.raw_name_bytes(Exec.calls[0][2]).utf8() is not none
+  })
+}
+
 test "simulate says what's wrong with the records" with scenarios {
   with_grid(() => {
     expect run_command("simulate grid --unit T9 --span {first_hour}")
