@@ -1,5 +1,6 @@
 // The fleet's folder, which has fleet.csv, load/UNIT.csv and weather/STATION.csv.
 import io
+import system
 import ./fleet { Unit }
 import ./records
 import ./thermal { Model }
@@ -27,7 +28,8 @@ pub fn read_model(folder: Path, id: Str) -> Model {
 }
 
 fn read<T: Owned, E: Shown>(folder: Path, name: Str, parse: fn(Str) -> T fails E) -> T {
-  path = folder.inside(name) else panic("a unit's names don't lead out of the folder")
+  path = folder.inside(system.decode_file_name(name.bytes))
+    else panic("a unit's names don't lead out of the folder")
   text = io.read_text(path) catch e { fail BadFile { name, reason: "{e.reason}" } }
   parse(text) catch e { fail BadFile { name, reason: "{e}" } }
 }

@@ -127,18 +127,17 @@ fn simulate_piece(fleet_folder: Path, options: SimulateOptions) -> u8 {
   claim if result == 0 {
     any folder.read_model(path, id) returned model {
       path == fleet_folder
-        and id == options.unit
+        and id == system.raw_name_bytes(options.unit).utf8_lossy()
         and model.run(options.span, options.start()) returns run
-        and io.printed() == (protocol.write_answer(options.unit, options.span, run) + "\n").bytes
+        and io.printed() == (protocol.write_answer(id, options.span, run) + "\n").bytes
     }
   }
 
-  model = folder.read_model(fleet_folder, options.unit) catch e {
-    return complain(exit_bad_input, "{e}")
-  }
+  unit = system.raw_name_bytes(options.unit).utf8_lossy()
+  model = folder.read_model(fleet_folder, unit) catch e { return complain(exit_bad_input, "{e}") }
 
   run = model.run(options.span, options.start()) catch e { return complain(exit_incomplete, "{e}") }
-  print_and_exit(0, protocol.write_answer(options.unit, options.span, run) + "\n")
+  print_and_exit(0, protocol.write_answer(unit, options.span, run) + "\n")
 }
 
 fn SimulateOptions.start(self) -> Temperatures? {

@@ -73,7 +73,7 @@ fn Processes.start_waiting(edit self) {
 }
 
 fn Processes.command(self, job: Job) -> Command {
-  unit = job.unit
+  unit = system.decode_file_name(job.unit.bytes)
   span = "{job.piece.span}"
 
   // An option with an empty list is left out.
