@@ -98,6 +98,11 @@ pub fn run(units: Set<Text>, quarters: [Span], slots: Slots) -> Map<Text, Chain>
     every unit: Text { started(unit) == ended(unit) }
   }
 
+  // Units run side by side: it never waits while it has a free slot and a unit that hasn't begun.
+  claim before Simulators.wait {
+    running_count() == slots or every unit in units { not started(unit).is_empty() }
+  }
+
   // Every unit's whole year is dealt with.
   claim if succeeds { result.keys() == units.keys() }
   claim if succeeds {

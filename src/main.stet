@@ -74,6 +74,12 @@ fn run_fleet(fleet_folder: Path, options: RunOptions) -> u8 {
       and quarters == spans.quarters(options.year, offset)
   }
 
+  // Only a bad offset, fleet.csv or simulator keeps it from running.
+  claim batch.run called
+    or spans.read_utc_offset(options.utc_offset) is none
+    or folder.read_units failed _
+    or exec.check_exists failed _
+
   // It exits with 0 only if every unit has a total, and the whole report was printed.
   claim if result == 0 {
     any batch.run returned chains {
@@ -141,6 +147,8 @@ fn simulate_piece(fleet_folder: Path, options: SimulateOptions) -> u8 {
 }
 
 fn SimulateOptions.start(self) -> Temperatures? {
+  claim result?.oil_c == @oil_c and result?.winding_c == @winding_c
+
   Temperatures { oil_c: try @oil_c, winding_c: try @winding_c }
 }
 

@@ -38,6 +38,9 @@ pub Processes is Simulators {
       last Processes.handle returned some(handled) and handled == ended
     }
 
+    // When the last process ends, a job that was waiting for room takes its place.
+    claim if result is :ended(_) { @waiting.is_empty() or not @printed.is_empty() }
+
     while not tasks.is_canceled() {
       while @running.next() is some(event) {
         ended = @handle(event) else continue
@@ -129,7 +132,7 @@ fn outcome_of(job: Job, status: exec.ExitStatus, printed: Printed) -> Outcome {
   claim if result is :too_slow { status is :timed_out }
 
   // What counts is the process's own answer for this job, and a good answer is never thrown away.
-  spec is_flood = printed.output.size > max_output_bytes
+  spec is_flood = printed.output.size > 1024 * 1024
   claim if status is :exited(0)
       and not is_flood
       and protocol.read_answer(job.unit, job.piece.span, printed.output) returns run {
