@@ -1,10 +1,14 @@
 # Notes
 
 ## Open questions about the spec
+- **Which values mean "no reading"?** Only those that leave the ranges below are refused, so a recorder's code of -99 passes for a real load or temperature. One such load reading can multiply a small unit's loss many times over, and a month of such weather cuts it by about 30%, with no warning. The alternative is a list of codes, or a highest load for each unit.
+- **Can the records change during a batch?** It's assumed that they don't, and nothing checks. If a file is replaced between two pieces, the total mixes the old records with the new, and matches an unbroken run of neither. The alternatives are to fail such a unit, which would also refuse files that a recorder is only adding to, or to run from a copy of the folder.
+- **Should the air's temperature act at once?** Here it reaches the oil through the oil's time constant. The standard's simpler method can be read as adding it straight to the oil's rise, which gives 7 to 8% more loss on the made-up fleet. An engineer should check this against the standard or a trusted tool.
 - **Which simulator?** The spec speaks of "the thermal simulator" and gives none. So this program has its own, on the equations of IEEE C57.91, and can run another in its place.
 - **What does the year's first piece start from?** It has no predecessor. It starts from the temperatures at which the first minute's load and weather would hold the transformer steady.
 - **When does splitting stop?** At one minute. A one-minute piece that runs too long has failed.
-- **What if the records have a hole?** A total that guessed at missing weeks would pass for a whole one. So a reading lasts only for a set time, and a piece with a minute that no reading covers fails.
+- **What if the records have a hole?** A total that guessed at missing weeks would pass for a whole one. So a reading lasts only for a set time, and a piece with a minute that no reading covers fails. Load and weather share that time, so with hourly weather, load readings that are due every 15 minutes can be an hour apart unnoticed. The alternative is a column for each.
+- **May a simulator's helpers outlive it?** No, they're killed as it exits, so an answer that's still passing through one can be lost, which fails the piece. The alternative is a grace period, which every piece that leaves a process behind would wait out.
 
 ## What must always hold
 1. When a piece is split, its two halves cover its minutes exactly, with no gap or overlap.
@@ -20,6 +24,7 @@
 - The time limit is wall-clock time, and each half gets all of it. A piece that's over it is killed at once, with every process that it started, even if it has already printed its answer.
 - If a piece has an odd number of minutes, its second half gets the extra one.
 - Units are reported in the order of fleet.csv, and a unit's pieces in the order that they ran. The report's times are in UTC, whatever `--utc-offset` is.
+- Columns that README.md doesn't name are ignored, so a misspelled `reading_minutes` leaves it at 60.
 - A mistake anywhere in fleet.csv, such as a repeated id, stops the batch before it starts anything. A mistake anywhere in a load or weather file, even outside the year, fails the first piece of each unit that uses it.
 - A minute uses the latest reading at or before its start, with no interpolation. A negative load heats as much as a positive one.
 - The air has to be from -100 to 100 °C, and the oil and the winding from -100 to 300 °C. Anything else is taken for a bad record, and fails the piece.

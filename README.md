@@ -28,7 +28,7 @@ Hours are hours of normal aging, with the winding at 110 °C, and a life is 180,
 | `--year 2026` | The calendar year |
 | `--utc-offset -05:00` | The time zone in which the year begins. The default is UTC |
 | `--time-limit 30s` | How long a piece may run. The default is a minute |
-| `--jobs 8` | How many simulators run at once. The default is one for each core |
+| `--jobs 8` | How many simulators run at once, if the system has room. The default is one for each core |
 | `--simulator PROGRAM` | Another simulator (see below) |
 
 It exits with 0 if every unit has a total, 1 if any is incomplete, 2 if it couldn't start, and 3 if the report couldn't be written. On four cores, 500 units with a load reading every 15 minutes take about 20 seconds.
@@ -54,7 +54,7 @@ Times are RFC 3339, such as `2026-01-01T00:15:00Z`, and have to rise. A reading 
 | `reading_minutes` | The longest that a reading lasts. Without this column it's 60 |
 
 ## The simulator
-The built-in simulator steps through the top-oil, hot-spot and aging equations of IEEE C57.91 a minute at a time. The batch runs it like this, and you can too, over any span:
+The built-in simulator steps through the top-oil, hot-spot and aging equations of IEEE C57.91 a minute at a time. A change in the air reaches the oil at the oil's own pace, as a change in load does. The batch runs it like this, and you can too, over any span:
 
     out/fleet-aging simulate --unit=T1 --span=2026-04-01T00:00:00Z/2026-07-01T00:00:00Z --oil-c=46.107123 --winding-c=57.030574 tmp/grid
 
@@ -62,7 +62,7 @@ It answers with the end temperatures and the loss:
 
     {"unit":"T1","span":"2026-04-01T00:00:00Z/2026-07-01T00:00:00Z","oil_c":68.077327,"winding_c":83.277167,"loss_minutes":7594.605454}
 
-A span's last time is left out of it, and the year's first piece gets no temperatures. A program that's named by `--simulator` gets the same arguments, from `simulate` on. It has to print just such an answer, with at most six decimal places, and exit with 0. Its pieces add up to its own unbroken run only if those two temperatures are all the state that it has.
+A span's last time is left out of it, and the year's first piece gets no temperatures. A program that's named by `--simulator` gets the same arguments, from `simulate` on. It has to print just such an answer, with at most six decimal places, and exit with 0. Whatever it started is killed as it exits, so a script has to wait for anything that carries its output: `sim "$@" | tee log` is safe, and `exec > >(tee log)` isn't. Its pieces add up to its own unbroken run only if those two temperatures are all the state that it has.
 
 ## What's proved, and what's tested
 Proved of the batch, whatever its simulators report and in whatever order:
@@ -70,24 +70,26 @@ Proved of the batch, whatever its simulators report and in whatever order:
 - Apart from the year's first, a piece starts only after its predecessor was reported finished, and with the temperatures that it reported. A piece that ran too long is followed by its own first half.
 - A unit never has two pieces running, no piece is started twice, and none starts after its unit has failed.
 - No more pieces run at once than the batch was told to allow, and when it ends, every one that it started has been reported.
+- It never waits while it has a free slot and a unit that hasn't begun.
 - A unit's total is the sum of the losses that were reported for that unit, over pieces that cover every minute of the year once.
 - If each of those results is what the built-in model gives for the same records, the total equals one unbroken run's to the last digit, however the year was split.
 - When the batch ends, a unit has no total just if one of its own pieces failed, one of its single minutes ran too long, or its sum is too large to count.
 
 Proved of what's printed:
-- The batch is given every unit that was read from fleet.csv, and the whole year from local midnight on 1 January.
+- Once its options are read, only a bad offset, fleet.csv or simulator keeps the batch from running. It's given every unit that was read from fleet.csv, and the whole year from local midnight on 1 January.
 - Each unit has one row, in that order, with its own total or else "incomplete" and no number. Hours and percent are rounded to the nearest last digit.
 - Every piece that was split or failed has a row, and no other piece has one. A failed process's row has the reason that was reported for it.
 - Once its options are read, `run` exits with 0 only if every unit has a total and that report was written. If the batch ends and the report is written, it exits with 0 or 1 as above.
 
 Proved of a single piece:
 - It counts as finished just if its process exited with 0 and printed an answer for that unit and span, of at most 1 MiB. The numbers are kept as they were read.
-- Once its options are read, `simulate` exits with 0 only after it has written the model's result.
+- Once its options are read, `simulate` exits with 0 only after it has written the model's result, from the temperatures that it was given.
 - Looking up a reading gives the latest one at or before the time that's asked for, unless that one is too old.
 
 The proofs stop at the processes, the files and the text. These are only tested:
 - The model's equations, and the times at which it looks up readings, against values worked out by hand and plain versions in Stet and Python. They haven't been compared with a real transformer or another maker's simulator.
 - Starting each process with the right arguments, collecting its output, and stopping it and whatever it started.
+- That a piece the system has no room for runs later, with the same result. Too few open files are tried for real, and too few processes only on a fake system.
 - That the batch does end, and that it follows `--jobs` and `--time-limit`.
 - Writing temperatures and losses as text and reading them back with no digit lost. So it's only tested that what reaches the batch is the model's result.
 - Reading the command line and the files, choosing a unit's files, and the dates on which the last three quarters begin.
