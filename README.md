@@ -70,7 +70,7 @@ Proved of the batch, whatever its simulators report and in whatever order:
 - Apart from the year's first, a piece starts only after its predecessor was reported finished, and with the temperatures that it reported. A piece that ran too long is followed by its own first half.
 - A unit never has two pieces running, no piece is started twice, and none starts after its unit has failed.
 - No more pieces run at once than the batch was told to allow, and when it ends, every one that it started has been reported.
-- It never waits while it has a free slot and a unit that hasn't begun.
+- It never waits while it has a free slot and a unit that hasn't begun. A piece that's waiting for the system to have room counts as started, and holds a slot.
 - A unit's total is the sum of the losses that were reported for that unit, over pieces that cover every minute of the year once.
 - If each of those results is what the built-in model gives for the same records, the total equals one unbroken run's to the last digit, however the year was split.
 - When the batch ends, a unit has no total just if one of its own pieces failed, one of its single minutes ran too long, or its sum is too large to count.
