@@ -285,3 +285,96 @@ test "a bad fleet or option starts nothing" with scenarios {
     expect Exec.calls.is_empty()
   })
 }
+
+const columns = "id,station,cooling,rated_mva,oil_rise_c,winding_rise_c,loss_ratio,oil_minutes,winding_minutes,reading_minutes"
+
+fn write_rows(name: Str, header: Str, rows: [Text]) {
+  write_file("grid/{name}.csv", header + "\n" + rows.join("\n") + "\n")
+}
+
+fn write_load(id: Str, rows: [Text]) { write_rows("load/{id}", "time,load_mva", rows) }
+
+fn write_weather(station: Str, rows: [Text]) {
+  write_rows("weather/{station}", "time,ambient_c", rows)
+}
+
+// A row of fleet.csv for a unit that ages at the normal rate under 50 MVA, in air at 30 °C.
+fn fifty_mva(id: Str, reading_minutes: Int = 600_000) -> Text {
+  "{id},north,onan,50,55,25,4,180,5,{reading_minutes}"
+}
+
+// 50 MVA all year, but for an hour in July.
+fn load_with(value: Str) -> List<Text> {
+  ["2026-01-01T00:00:00Z,50", "2026-07-01T12:00:00Z,{value}", "2026-07-01T13:00:00Z,50"]
+}
+
+test "a recorder's code isn't a load, but another negative number is" with scenarios {
+  with_grid(() => {
+    write_rows("fleet", columns, [fifty_mva("T1"), fifty_mva("T2"), fifty_mva("T3")])
+    write_load("T1", load_with("-99"))
+    write_load("T2", load_with("-99.00") + ["2026-12-01T00:00:00Z,-9999"])
+    write_load("T3", load_with("-60"))
+    stdout = """
+      unit  hours lost  % of life
+      T1      8760.000     4.8667
+      T2      8760.000     4.8667
+      T3      8763.408     4.8686
+
+      No piece was split or failed.
+
+      """
+    expect run_command("run grid --year 2026") == CommandResult { stdout }
+  })
+}
+
+test "a recorder's code isn't the air's temperature" with scenarios {
+  with_grid(() => {
+    write_rows("fleet", columns, [fifty_mva("T1")])
+    write_load("T1", ["2026-01-01T00:00:00Z,50"])
+    write_weather("north", [
+      "2026-01-01T00:00:00Z,30",
+      "2026-07-01T00:00:00Z,-99",
+      "2026-08-01T00:00:00Z,30",
+      "2026-09-01T00:00:00Z,-999",
+      "2026-10-01T00:00:00Z,-99.9",
+      "2026-11-01T00:00:00Z,30",
+    ])
+    stdout = """
+      unit  hours lost  % of life
+      T1      8760.000     4.8667
+
+      No piece was split or failed.
+
+      """
+    expect run_command("run grid --year 2026") == CommandResult { stdout }
+  })
+}
+
+test "a recorder's code covers no minute, and doesn't make a reading last longer" with scenarios {
+  with_grid(() => {
+    write_rows("fleet", columns, ["T1", "T2", "T3"].map(id => fifty_mva(id, 300_000)))
+    write_load("T1", [
+      "2026-01-01T00:00:00Z,50",
+      "2026-06-01T00:00:00Z,-99",
+      "2026-06-01T00:15:00Z,-999",
+      "2026-12-01T00:00:00Z,50",
+    ])
+    write_load("T2", [
+      "2026-01-01T00:00:00Z,-99", "2026-01-01T00:15:00Z,50", "2026-07-01T00:00:00Z,50",
+    ])
+    write_load("T3", ["2026-01-01T00:00:00Z,50", "2026-07-01T00:00:00Z,50"])
+    write_weather("north", ["2026-01-01T00:00:00Z,30", "2026-07-01T00:00:00Z,30"])
+    stdout = """
+      unit  hours lost  % of life
+      T1    incomplete
+      T2    incomplete
+      T3      8760.000     4.8667
+
+      unit  piece                                      what happened
+      T1    2026-07-01T00:00:00Z/2026-10-01T00:00:00Z  failed: exit code 1: fleet-aging: no load reading covers 2026-07-28T08:00:00Z
+      T2    2026-01-01T00:00:00Z/2026-04-01T00:00:00Z  failed: exit code 1: fleet-aging: no load reading covers 2026-01-01T00:00:00Z
+
+      """
+    expect run_command("run grid --year 2026") == CommandResult { exit_code: 1, stdout }
+  })
+}
