@@ -19,6 +19,12 @@ pub fn read_units(folder: Path) -> List<Unit> {
 }
 
 pub fn read_model(folder: Path, id: Str) -> Model {
+  // The model is never given a code for "no reading" as a load or a temperature.
+  spec usual = [-99.0, -99.9, -999.0, -9999.0]
+  claim if succeeds {
+    result.load.has_none_of(usual) and result.weather.has_none_of(usual)
+  }
+
   units = read_units(folder)
   unit = units.first_where(unit => unit.id == id)
     else fail BadFile { name: "fleet.csv", reason: "{id} isn't listed" }

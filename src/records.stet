@@ -63,6 +63,10 @@ pub fn Series.at(self, moment: Moment, lifetime: Duration) -> F64? {
   if moment - latest.time < lifetime { latest.value } else { none }
 }
 
+pub spec fn Series.has_none_of(self, codes: [F64]) -> Bool {
+  every reading in @readings { not codes.has(reading.value) }
+}
+
 pub spec fn Reading.covers(self, moment: Moment, lifetime: Duration) -> Bool {
   @time <= moment and moment - @time < lifetime
 }

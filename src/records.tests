@@ -1,3 +1,5 @@
+import ./spans
+
 fn minute(number: Int) -> Moment { Moment.from_seconds(number * 60) }
 
 test "a reading holds until the next one, or until it's too old" {
@@ -41,4 +43,53 @@ test "the search agrees with a look at every reading" (times: List<u8>, now: u8,
   series = Series { readings: taken.map(at => Reading { time: minute(at), value: F64(at) }) }
   latest = taken.filter(at => at <= now and now - at < lifetime).max()
   expect series.at(minute(now), 1m * lifetime) == latest.map(at => F64(at))
+}
+
+// What a recorder may write: its codes, in several spellings, and real values that are near them.
+table Cell      | text: Str | value: F64? {
+  ninety_nine   | "-99"     | none
+  with_zeros    | "-099.00" | none
+  with_exponent | "-9.9e1"  | none
+  with_tenths   | "-99.90"  | none
+  three_nines   | "-999"    | none
+  four_nines    | "-9999.0" | none
+  positive      | "99"      | 99.0
+  between       | "-99.5"   | -99.5
+  near          | "-99.99"  | -99.99
+  zero          | "0"       | 0.0
+}
+
+type FewMinutes = Int where 1 <= it <= 6
+
+// `wait` is the time since the row above.
+data Entry { wait: FewMinutes, cell: Cell }
+
+test "each minute has the last real value, for as long as that value itself lasts" (
+  entries: [Entry; 6],
+  lifetime: FewMinutes,
+) {
+  var rows = "", now = 0, expected: List<F64?> = List.filled(48, none)
+  for entry in entries {
+    now += entry.wait
+    rows.add("{spans.timestamp(now)},{entry.cell.text}\n")
+    if entry.cell.value is some(value) {
+      for covered in now..now + lifetime { expected[covered] = value }
+    }
+  }
+
+  for series in [parse_load("time,load_mva\n{rows}"), parse_weather("time,ambient_c\n{rows}")] {
+    expect List.filled_by(48, number => series.at(minute(number), 1m * lifetime)) == expected
+  }
+}
+
+test "every row's time has to be valid and rise, whatever its value" (first: Cell, second: Cell) {
+  start = "time,load_mva,ambient_c\n1970-01-01T00:10:00Z,{first.text},{first.text}"
+  text =
+    "{start}\n{each("1970-01-01T00:10:00Z", "1970-01-01T00:09:00Z")},{second.text},{second.text}\n"
+  expect parse_load(text) fails OutOfOrder { line: 3 }
+  expect parse_weather(text) fails OutOfOrder { line: 3 }
+
+  untimed = "{start}\nnoon,{second.text},{second.text}\n"
+  expect parse_load(untimed) fails csv.RecordError { column: "time", line: 3, .. }
+  expect parse_weather(untimed) fails csv.RecordError { column: "time", line: 3, .. }
 }
