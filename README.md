@@ -42,6 +42,8 @@ It exits with 0 if every unit has a total, 1 if any is incomplete, 2 if it could
 
 Times are RFC 3339, such as `2026-01-01T00:15:00Z`, and have to rise. A reading holds until the next one, but no longer than the unit's `reading_minutes`. A unit whose readings leave out any minute of the year is incomplete.
 
+The values -99, -99.9, -999 and -9999 are a recorder's codes for "no reading", however they're spelled, so -99.00 is one too. A row with a code still needs a valid, rising time, and is otherwise passed over: the reading before it goes on, for no longer than `reading_minutes` from its own time. **A code that isn't listed passes for a real reading** if it's within the ranges, which are -100 to 100 °C for the air, and any load that keeps the oil and the winding within 300 °C.
+
 | Column of fleet.csv | Meaning |
 |-|-|
 | `id`, `station` | The names of its load file and its weather file |

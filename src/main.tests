@@ -104,9 +104,14 @@ test "simulate says what's wrong with the records" with scenarios {
     expect run_command("simulate grid --unit T1 --span {first_hour}")
       == complaint(1, "no load reading covers 2026-01-01T00:00:00Z")
 
-    write_file("grid/weather/north.csv", "time,ambient_c\n2026-01-01T00:00:00Z,-999\n")
+    write_file("grid/weather/north.csv", "time,ambient_c\n2026-01-01T00:00:00Z,-998\n")
     expect run_command("simulate grid --unit T1 --span {first_hour}")
       == complaint(2, "weather/north.csv: ambient_c: must be from -100 to 100, on line 2")
+
+    write_file("grid/load/T1.csv", "time,load_mva\n2026-01-01T00:00:00Z,40\n")
+    write_file("grid/weather/north.csv", "time,ambient_c\n2026-01-01T00:00:00Z,-999\n")
+    expect run_command("simulate grid --unit T1 --span {first_hour}")
+      == complaint(1, "no weather reading covers 2026-01-01T00:00:00Z")
   })
 }
 

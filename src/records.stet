@@ -8,8 +8,10 @@ pub data Series { readings: List<Reading> }
 
 type Load = F64 where it.is_finite(), "must be a number"
 
-// Recorders often write a number such as -999 for "no reading", which mustn't pass for weather.
-type Ambient = F64 where -100.0 <= it <= 100.0, "must be from -100 to 100"
+// What recorders write for "no reading".
+const usual_codes: List<F64> = [-99.0, -99.9, -999.0, -9999.0]
+
+type Ambient = F64 where -100.0 <= it <= 100.0 or usual_codes.has(it), "must be from -100 to 100"
 
 data LoadRow { time: Moment, load_mva: Load }
 data WeatherRow { time: Moment, ambient_c: Ambient }
@@ -24,11 +26,12 @@ pub OutOfOrder is Shown {
 }
 
 pub fn parse_load(text: Str) -> Series {
-  parse<LoadRow>(text, row => Reading { time: row.time, value: row.load_mva })
+  parse<LoadRow>(text, row => Reading { time: row.time, value: row.load_mva }).without(usual_codes)
 }
 
 pub fn parse_weather(text: Str) -> Series {
   parse<WeatherRow>(text, row => Reading { time: row.time, value: row.ambient_c })
+    .without(usual_codes)
 }
 
 fn parse<Row: csv.Csv + Owned>(text: Str, to_reading: fn(Row) -> Reading) -> Series {
@@ -43,6 +46,20 @@ fn parse<Row: csv.Csv + Owned>(text: Str, to_reading: fn(Row) -> Reading) -> Ser
   }
 
   Series { readings }
+}
+
+// A row with a code is no reading. The others keep their own times, so none of them lasts longer.
+fn Series.without(self, codes: [F64]) -> Series {
+  claim result.has_none_of(codes)
+  claim every kept in result.readings {
+    any reading in @readings { identical(reading, kept) }
+  }
+
+  claim every reading in @readings {
+    codes.has(reading.value) or any kept in result.readings { identical(reading, kept) }
+  }
+
+  Series { readings: @readings.filter(reading => not codes.has(reading.value)) }
 }
 
 // The latest reading that isn't after `moment`, unless it's already `lifetime` old.

@@ -25,9 +25,9 @@ test "a load has to be a number" {
   ) fails csv.RecordError { line: 2, .. }
 }
 
-test "a recorder's code for no reading isn't weather" {
+test "a value that's neither in range nor a code isn't weather" {
   expect parse_weather(
-    "time,ambient_c\n1970-01-01T00:00:00Z,{each("-999", "999.9", "NaN")}\n"
+    "time,ambient_c\n1970-01-01T00:00:00Z,{each("-998", "999.9", "NaN")}\n"
   ) fails csv.RecordError { line: 2, .. }
 }
 
