@@ -54,6 +54,7 @@ The values -99, -99.9, -999 and -9999 are a recorder's codes for "no reading", h
 | `loss_ratio` | Load loss at rated load, divided by no-load loss |
 | `oil_minutes`, `winding_minutes` | The two time constants |
 | `reading_minutes` | The longest that a reading lasts. Without this column it's 60 |
+| `load_codes` | Numbers with spaces between them, which replace the four codes for this unit's load, or `none` for no codes. A blank cell, or no such column, means the four. Weather always has the four |
 
 ## The simulator
 The built-in simulator steps through the top-oil, hot-spot and aging equations of IEEE C57.91 a minute at a time. A change in the air reaches the oil at the oil's own pace, as a change in load does. The batch runs it like this, and you can too, over any span:

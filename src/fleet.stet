@@ -1,5 +1,6 @@
 // The list of transformers and their ratings, as fleet.csv gives it.
 import csv
+import ./records { Codes }
 
 // The exponents n and m of IEEE C57.91, for each kind of cooling.
 pub table Cooling | oil_exponent: F64 | winding_exponent: F64 {
@@ -24,6 +25,7 @@ pub data Unit {
   oil_minutes: Positive,     // The oil's time constant.
   winding_minutes: Positive,
   reading_minutes: Minutes = 60,  // The longest that a reading of load or weather can last.
+  load_codes: Codes? = none,      // If these are given, they replace the usual codes for its load.
 }
 
 Unit is csv.Csv
@@ -53,7 +55,7 @@ pub fn parse(text: Str) -> List<Unit> {
   // No two units share an id, and so a row of the report.
   claim if succeeds { result.size > 0 and has_distinct_ids(result) }
 
-  options = csv.RecordOptions { allow_missing: ["reading_minutes"], trim_cells: true }
+  options = csv.RecordOptions { allow_missing: ["reading_minutes", "load_codes"], trim_cells: true }
   units = csv.decode<Unit>(text, ',', options)
   if units.is_empty() { fail Problem.no_units }
 

@@ -33,6 +33,37 @@ test "a reading has to last at least a minute" {
   expect parse(text) fails csv.RecordError { line: 2, .. }
 }
 
+test "a unit may list its own load codes, or have none" {
+  cells = ["9999 0", " -99.50   1e3 ", "none", "", " "]
+  rows = List.filled_by(cells.size, at => "T{at},n,onan,1,1,1,1,1,1,{cells[at]}\n").join("")
+  expect parse("{header},load_codes\n{rows}").map(unit => unit.load_codes) == [
+    Codes { values: [9999.0, 0.0] },
+    Codes { values: [-99.5, 1000.0] },
+    Codes { values: [] },
+    none,
+    none,
+  ]
+}
+
+test "any other load codes are a mistake" {
+  cell = each(
+    "-99 n/a",
+    "none -99",
+    "none none",
+    "None",
+    "-99;-999",
+    `"-99,-999"`,
+    "NaN",
+    "inf",
+    "1e999",
+  )
+  expect parse("{header},load_codes\nA,n,onan,1,1,1,1,1,1,{cell}\n") fails csv.RecordError {
+    column: "load_codes",
+    line: 2,
+    ..,
+  }
+}
+
 test "a fleet needs units, each listed once" {
   expect complaint("") == "it lists no units"
   expect complaint("A,n,onan,1,1,1,1,1,1\nA,s,odaf,2,2,2,2,2,2\n") == "A is listed twice"

@@ -22,13 +22,14 @@ pub fn read_model(folder: Path, id: Str) -> Model {
   // The model is never given a code for "no reading" as a load or a temperature.
   spec usual = [-99.0, -99.9, -999.0, -9999.0]
   claim if succeeds {
-    result.load.has_none_of(usual) and result.weather.has_none_of(usual)
+    result.load.has_none_of(if result.unit.load_codes is some(own) { own.values } else { usual })
+      and result.weather.has_none_of(usual)
   }
 
   units = read_units(folder)
   unit = units.first_where(unit => unit.id == id)
     else fail BadFile { name: "fleet.csv", reason: "{id} isn't listed" }
-  load = read(folder, "load/{unit.id}.csv", text => records.parse_load(text))
+  load = read(folder, "load/{unit.id}.csv", text => records.parse_load(text, unit.load_codes))
   weather = read(folder, "weather/{unit.station}.csv", text => records.parse_weather(text))
   Model { unit, load, weather }
 }

@@ -383,3 +383,42 @@ test "a recorder's code covers no minute, and doesn't make a reading last longer
     expect run_command("run grid --year 2026") == CommandResult { exit_code: 1, stdout }
   })
 }
+
+test "load_codes replaces the usual codes for that unit's load, and not for its weather"
+    with scenarios {
+  with_grid(() => {
+    write_rows("fleet", "{columns},load_codes", [
+      "T1,north,onan,99,55,25,4,180,5,600000,none",
+      "T2,north,onan,99,55,25,4,180,5,600000,9999 0",
+      fifty_mva("T3") + ",",
+    ])
+    write_load("T1", ["2026-01-01T00:00:00Z,-99"])
+    write_load("T2", [
+      "2026-01-01T00:00:00Z,-99",
+      "2026-03-01T00:00:00Z,0",
+      "2026-05-01T00:00:00Z,9999",
+      "2026-06-01T00:00:00Z,99",
+    ])
+    write_load("T3", load_with("-99"))
+    write_weather("north", ["2026-01-01T00:00:00Z,30", "2026-07-01T00:00:00Z,-99"])
+    stdout = """
+      unit  hours lost  % of life
+      T1      8760.000     4.8667
+      T2      8760.000     4.8667
+      T3      8760.000     4.8667
+
+      No piece was split or failed.
+
+      """
+    expect run_command("run grid --year 2026") == CommandResult { stdout }
+  })
+}
+
+test "a mistake in load_codes names that column" with scenarios {
+  with_grid(() => {
+    write_rows("fleet", "{columns},load_codes", [fifty_mva("T1") + ",-99 n/a"])
+    message = "fleet.csv: load_codes: must be numbers with spaces between them, or none, on line 2"
+    expect run_command(each("run grid --year 2026", "simulate grid --unit T1 --span {first_hour}"))
+      == complaint(2, message)
+  })
+}

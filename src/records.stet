@@ -11,6 +11,29 @@ type Load = F64 where it.is_finite(), "must be a number"
 // What recorders write for "no reading".
 const usual_codes: List<F64> = [-99.0, -99.9, -999.0, -9999.0]
 
+// The codes of a recorder that doesn't use those.
+pub data Codes { values: List<F64> }
+
+pub Codes is Shown {
+  fn text(self) -> Text {
+    if @values.is_empty() { "none" } else { @values.map(value => "{value}").join(" ") }
+  }
+}
+
+pub Codes is FromText {
+  misfit = "must be numbers with spaces between them, or none"
+
+  fn read(text: Str) -> Codes? {
+    var values = List<F64>()
+    if text == "none" { return Codes { values } }
+    for word in text.split(' ') {
+      if not word.is_empty() { values.push(try word.to_float()) }
+    }
+
+    if values.is_empty() { none } else { Codes { values } }
+  }
+}
+
 type Ambient = F64 where -100.0 <= it <= 100.0 or usual_codes.has(it), "must be from -100 to 100"
 
 data LoadRow { time: Moment, load_mva: Load }
@@ -25,13 +48,14 @@ pub OutOfOrder is Shown {
   fn text(self) -> Text { "line {@line}: the time isn't later than the one above it" }
 }
 
-pub fn parse_load(text: Str) -> Series {
-  parse<LoadRow>(text, row => Reading { time: row.time, value: row.load_mva }).without(usual_codes)
+pub fn parse_load(text: Str, own_codes: Codes? = none) -> Series {
+  rows = parse<LoadRow>(text, row => Reading { time: row.time, value: row.load_mva })
+  rows.without(if own_codes is some(codes) { codes.values } else { usual_codes })
 }
 
 pub fn parse_weather(text: Str) -> Series {
-  parse<WeatherRow>(text, row => Reading { time: row.time, value: row.ambient_c })
-    .without(usual_codes)
+  rows = parse<WeatherRow>(text, row => Reading { time: row.time, value: row.ambient_c })
+  rows.without(usual_codes)
 }
 
 fn parse<Row: csv.Csv + Owned>(text: Str, to_reading: fn(Row) -> Reading) -> Series {

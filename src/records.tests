@@ -93,3 +93,15 @@ test "every row's time has to be valid and rise, whatever its value" (first: Cel
   expect parse_load(untimed) fails csv.RecordError { column: "time", line: 3, .. }
   expect parse_weather(untimed) fails csv.RecordError { column: "time", line: 3, .. }
 }
+
+test "a unit's own codes are all that's left out of its load" (own: List<i16>, other: i16) {
+  codes = Codes { values: own.map(code => F64(code)) }
+  expect Codes.read("{codes}") == codes
+
+  values = codes.values + [F64(other), -99.0, -99.9, -999.0, -9999.0]
+  rows = List.filled_by(values.size, at => "{spans.timestamp(at)},{values[at].to_fixed(2)}\n")
+  load = parse_load("time,load_mva\n" + rows.join(""), codes)
+  for at, value in values {
+    expect load.at(minute(at), 1m) == if codes.values.has(value) { none } else { value }
+  }
+}
