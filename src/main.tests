@@ -30,16 +30,20 @@ fn with_grid(scene: fn()) {
   )
 }
 
-// Every simulator is main itself, but `slow` takes a second for each day of its span.
+// `slow` is main itself, after a second for each day of its span. `blind` takes as long, reads no
+// file, and answers that an hour was lost. Any other simulator is just main.
 fn simulator(name: Str) -> u8 {
-  if name == "slow" {
-    text = Env.args().filter_map(word => word.strip_prefix("--span="))[0]
-    span = Span.read(text) else panic("the batch writes a valid span")
-    _ = tasks.sleep(1s * (span.to - span.from) / (24 * 60))
-  }
+  if name is not "slow" | "blind" { return main() }
+  span = Span.read(option_value("--span=")) else panic("the batch writes a valid span")
+  _ = tasks.sleep(1s * (span.to - span.from) / (24 * 60))
+  if name == "slow" { return main() }
 
-  main()
+  run = thermal.Run { end: Temperatures { oil_c: 50, winding_c: 60 }, loss: 60 }
+  Console.print(protocol.write_answer(option_value("--unit="), span, run))
+  0
 }
+
+fn option_value(prefix: Str) -> Text { Env.args().filter_map(word => word.strip_prefix(prefix))[0] }
 
 fn complaint(exit_code: u8, message: Str) -> CommandResult {
   CommandResult { exit_code, stderr: "fleet-aging: {message}\n" }
@@ -420,5 +424,83 @@ test "a mistake in load_codes names that column" with scenarios {
     message = "fleet.csv: load_codes: must be numbers with spaces between them, or none, on line 2"
     expect run_command(each("run grid --year 2026", "simulate grid --unit T1 --span {first_hour}"))
       == complaint(2, message)
+  })
+}
+
+// Runs the batch with time for whole quarters, which end after 90, 181, 273 and 365 seconds.
+fn run_while(options: Str, meanwhile: fn()) -> CommandResult {
+  process = start_command("run grid --year 2026 --time-limit 100s {options}")
+  meanwhile()
+  exit_code = process.wait_for_exit(1h) else panic("the batch ends")
+  CommandResult { exit_code, stdout: process.stdout(), stderr: process.stderr() }
+}
+
+test "a load file that's replaced during the batch doesn't give a mixed total" with scenarios {
+  with_grid(() => {
+    write_rows("fleet", columns, [fifty_mva("T1")])
+    write_load("T1", ["2026-01-01T00:00:00Z,50"])
+    result = run_while("--simulator slow", () => {
+      scenarios.wait(100s)
+      write_load("T1", ["2026-01-01T00:00:00Z,60"])
+    })
+
+    stdout = """
+      unit  hours lost  % of life
+      T1    incomplete
+
+      unit  piece                                      what happened
+      T1    2026-04-01T00:00:00Z/2026-07-01T00:00:00Z  failed: load/T1.csv changed during the batch
+
+      """
+    expect result == CommandResult { exit_code: 1, stdout }
+  })
+}
+
+test "a changed file fails its own units, even in their last piece" with scenarios {
+  with_grid(() => {
+    southern = fifty_mva("T3").replace("north", "south")
+    write_rows("fleet", columns, [fifty_mva("T1"), fifty_mva("T2"), southern])
+    write_load("T3", ["2026-01-01T00:00:00Z,50"])
+    write_weather("south", ["2026-01-01T00:00:00Z,30"])
+    result = run_while("--simulator blind -j 3", () => {
+      scenarios.wait(100s)
+      write_load("T1", ["2026-01-01T00:00:00Z,60"])
+      scenarios.wait(200s)
+      write_weather("south", ["2026-01-01T00:00:00Z,30", "2026-02-01T00:00:00Z,35"])
+    })
+
+    stdout = """
+      unit  hours lost  % of life
+      T1    incomplete
+      T2         4.000     0.0022
+      T3    incomplete
+
+      unit  piece                                      what happened
+      T1    2026-04-01T00:00:00Z/2026-07-01T00:00:00Z  failed: load/T1.csv changed during the batch
+      T3    2026-10-01T00:00:00Z/2027-01-01T00:00:00Z  failed: weather/south.csv changed during the batch
+
+      """
+    expect result == CommandResult { exit_code: 1, stdout }
+  })
+}
+
+test "a changed fleet.csv is named before a changed load file" with scenarios {
+  with_grid(() => {
+    write_rows("fleet", columns, [fifty_mva("T1")])
+    result = run_while("--simulator blind", () => {
+      scenarios.wait(200s)
+      write_rows("fleet", columns, [fifty_mva("T1").replace(",50,", ",62.5,")])
+      write_load("T1", ["2026-01-01T00:00:00Z,40", "2026-02-01T00:00:00Z,40"])
+    })
+
+    stdout = """
+      unit  hours lost  % of life
+      T1    incomplete
+
+      unit  piece                                      what happened
+      T1    2026-07-01T00:00:00Z/2026-10-01T00:00:00Z  failed: fleet.csv changed during the batch
+
+      """
+    expect result == CommandResult { exit_code: 1, stdout }
   })
 }
