@@ -1,5 +1,6 @@
 // These tests run the real main on a simulated machine.
 import exec
+import file_details
 import tasks
 import server/scenarios { CommandResult, run_command, start_command, write_file }
 
@@ -25,7 +26,7 @@ fn with_grid(scene: fn()) {
     main,
     autostart: false,
     files: files,
-    other_programs: name => simulator(name),
+    other_programs: name => if name == "meddler" { meddler() } else { simulator(name) },
     scene,
   )
 }
@@ -502,5 +503,130 @@ test "a changed fleet.csv is named before a changed load file" with scenarios {
 
       """
     expect result == CommandResult { exit_code: 1, stdout }
+  })
+}
+
+// What another program may do to a file, and whether that changes it.
+table Act                | is_change: Bool {
+  leave_alone            | false
+  read_it                | false
+  set_mode               | false
+  add_hard_link          | false
+  overwrite              | true
+  add_a_row              | true
+  replace_it             | true
+  remove_it              | true
+  overwrite_keeping_time | true
+  overwrite_and_undo     | true
+  replace_and_undo       | true
+}
+
+// A missing file is left missing, unless the act is to write or replace it.
+fn Act.creates(self) -> Bool { self is :overwrite | :add_a_row | :replace_it }
+
+fn Act.apply(self, path: Path) {
+  before = io.stat(path) else {
+    if @creates() { io.save(path, "time\n") }
+    return
+  }
+
+  contents = io.read(path)
+  other = contents.replace("0", "1")  // This has the same size.
+  match self {
+    :leave_alone | :read_it => {}
+    :set_mode => file_details.chmod(path, 0o600)
+    :add_hard_link => file_details.make_hard_link(path, "{path}.link")
+    :overwrite => io.open_to_write(path).write_at(0, other)
+    :add_a_row => io.append_lines(path, "2027-01-01T00:00:00Z,30\n")
+    :replace_it => io.save(path, other)
+    :remove_it => io.remove(path)
+    :overwrite_keeping_time => {
+      Act.overwrite.apply(path)
+      file_details.set_times(path, before.modified, before.modified)
+    }
+    :overwrite_and_undo => {
+      Act.overwrite.apply(path)
+      io.open_to_write(path).write_at(0, contents)
+      file_details.set_times(path, before.modified, before.modified)
+    }
+    :replace_and_undo => {
+      io.rename(path, "{path}.old")
+      io.save(path, other)
+      io.rename("{path}.old", path)
+    }
+  }
+}
+
+table GridFile | path: Str {
+  fleet        | "fleet.csv"
+  load_1       | "load/T1.csv"
+  load_2       | "load/T2.csv"
+  north        | "weather/north.csv"
+  south        | "weather/south.csv"
+}
+
+fn act_on(file: GridFile, act: Act) {
+  expect run_command("{act.name} grid/{file.path}", program: "meddler") == CommandResult {}
+}
+
+fn meddler() -> u8 {
+  [name, path] = Env.args() else panic("it takes an act and a file")
+  act = Act.from_name(name) else panic("that's an act")
+  act.apply("{path}") catch e { return io.report(1, "{e}") }
+  0
+}
+
+type Jobs = Int where 1 <= it <= 3
+type Quarters = Int where 0 <= it < 12
+
+// T3 has no load file at any time, and `missing` isn't there at first.
+test "a unit is incomplete just if one of its files changes while it rests on them" (
+  acts: Map<GridFile, Act>,
+  missing: GridFile,
+  jobs: Jobs,
+  quarters_done: Quarters,
+) with scenarios {
+  own_files: List<List<GridFile>> = [
+    [:fleet, :load_1, :north],
+    [:fleet, :load_2, :north],
+    [:fleet, :south],
+  ]
+  changed = GridFile.all.filter(file => {
+    acts.get(file) is some(act)
+      and if file == missing and file != :fleet { act.creates() } else { act.is_change }
+  })
+
+  with_grid(() => {
+    write_rows("fleet", columns, [
+      fifty_mva("T1"),
+      fifty_mva("T2"),
+      fifty_mva("T3").replace("north", "south"),
+    ])
+    write_weather("south", ["2026-01-01T00:00:00Z,30"])
+    if missing != :fleet { act_on(missing, :remove_it) }
+    result = run_while("--simulator blind -j {jobs}", () => {
+      scenarios.wait(91s * quarters_done + 45s)
+      for file, act in acts { act_on(file, act) }
+    })
+
+    var losses = List<Text>(), failures = List<Text>()
+    for at, id in ["T1", "T2", "T3"] {
+      // Units take their turns in order, `jobs` at a time. One that hasn't begun rests on
+      // fleet.csv.
+      quarter = quarters_done - at / jobs * 4
+      rests_on =
+        own_files[at][..if quarter < 0 { 1 } else if quarter < 4 { own_files[at].size } else { 0 }]
+      if rests_on.first_where(file => changed.has(file)) is some(file) {
+        losses.push("{id} incomplete")
+        span = spans.quarters(2026, 0)[max(quarter, 0)]
+        failures.push("{id} {span} failed: {file.path} changed during the batch")
+      } else {
+        losses.push("{id} 4.000 0.0022")
+      }
+    }
+
+    rows = result.stdout.lines().map(line => line.words().list().join(" "))
+    expect rows[1..4] == losses and rows[6..] == failures
+    expect result.exit_code == if failures.is_empty() { 0 } else { 1 }
   })
 }
