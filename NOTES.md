@@ -2,7 +2,7 @@
 
 ## Open questions about the spec
 - **Is 8763.368 or 8763.408 hours right for a 50 MVA unit at rated load, with one hour at -60 MVA on 1 July?** The owner's example gives the first, which is what the equations give with no rounding. The program gives the second, since a fleet with no codes has to keep its report. It rounds temperatures to millionths in each minute, so under a load that never varies, the oil stops 0.00009 °C short of settling. The alternative is to carry more digits, which would change existing reports and the simulator's answers.
-- **Can the records change during a batch?** It's assumed that they don't, and nothing checks. If a file is replaced between two pieces, the total mixes the old records with the new, and matches an unbroken run of neither. The alternatives are to fail such a unit, which would also refuse files that a recorder is only adding to, or to run from a copy of the folder.
+- **What if another simulator follows a link out of the fleet's folder?** The batch may not look there, so it checks only the link, and misses a change to the file behind it. The unit still gets a total, as a fleet whose files stay as they are has to. The alternatives are to fail every such unit, or to let the batch read outside the folder.
 - **Should the air's temperature act at once?** Here it reaches the oil through the oil's time constant. The standard's simpler method can be read as adding it straight to the oil's rise, which gives 7 to 8% more loss on the made-up fleet. An engineer should check this against the standard or a trusted tool.
 - **Which simulator?** The spec speaks of "the thermal simulator" and gives none. So this program has its own, on the equations of IEEE C57.91, and can run another in its place.
 - **What does the year's first piece start from?** It has no predecessor. It starts from the temperatures at which the first minute's load and weather would hold the transformer steady.
@@ -18,6 +18,8 @@
 5. A transformer with any failed piece is reported as incomplete, and is never given a partial total.
 6. Every transformer is in the report, and so is every piece that was split or failed. One transformer's trouble doesn't change another's result.
 7. A code for "no reading" is never used as a load or a temperature, and never makes an earlier reading last longer.
+8. A unit's total comes from one version of its files, or the unit is incomplete.
+9. A fleet with no codes, whose files stay as they are, gets the report that it got before codes and changes were looked for.
 
 ## Other rules
 - After a piece fails, the rest of that unit's year isn't run. Only a piece that ran too long is run again.
@@ -29,6 +31,7 @@
 - A mistake anywhere in fleet.csv, such as a repeated id, stops the batch before it starts anything. A mistake anywhere in a load or weather file, even outside the year, fails the first piece of each unit that uses it.
 - A minute uses the latest reading at or before its start, with no interpolation. A negative load heats as much as a positive one.
 - The air has to be from -100 to 100 °C, and the oil and the winding from -100 to 300 °C. Anything else, unless it's a code, is taken for a bad record, and fails the piece.
-- Each piece reads the files again, so they mustn't be changed during a batch. A link in the fleet's folder can't lead out of it.
+- A new mode, owner or number of hard links isn't a change to a file. Anything else that moves its times counts as one, such as `touch`, or setting the mode that it already had, since that looks just like a change that was undone. So does becoming readable or unreadable.
+- A link in the fleet's folder can't lead this program out of it, and the batch warns of one that tries to.
 - A simulator that prints more than 1 MiB is stopped, and its piece has failed. The report shows the last line of errors from a simulator that exited with an error or was killed.
 - A batch that's interrupted prints no report, stops its simulators, and keeps nothing for the next run.

@@ -56,6 +56,16 @@ The values -99, -99.9, -999 and -9999 are a recorder's codes for "no reading", h
 | `reading_minutes` | The longest that a reading lasts. Without this column it's 60 |
 | `load_codes` | Numbers with spaces between them, which replace the four codes for this unit's load, or `none` for no codes. A blank cell, or no such column, means the four. Weather always has the four |
 
+## Files that change during a batch
+**If a recorder is still writing to the folder, copy the folder and run the batch on the copy.**
+
+A unit rests on three files: fleet.csv as the batch read it, and its load and weather files as they were just before its first piece started. If one has changed when a piece would count as finished, that piece fails instead, with `failed: load/T1.csv changed during the batch`. Where several changed, the first of fleet.csv, load and weather is named. This holds with `--simulator` too. A piece that fails for another reason keeps that reason, one that runs too long is still split, and a unit that has finished keeps its total.
+
+Writing to a file, adding to it, replacing, removing or creating it are all changes, even if the contents end up the same. A file that's missing throughout hasn't changed. The batch compares each file's identity, size, times and a checksum of its contents, so these changes can't be noticed:
+- One that's undone before the piece ends, and leaves no trace in the file's times. That's so if a missing file is created and removed again, if a whole folder is swapped and swapped back, or if a file is written and restored through a memory mapping or within one tick of the disk's clock.
+- One that's undone before the piece ends, down to the modification time, if the file has also got a new mode, owner or number of hard links.
+- One to a file that the batch can't reach, though another simulator can, such as a file behind a link that leads out of the folder. Nor are any other files of such a simulator checked.
+
 ## The simulator
 The built-in simulator steps through the top-oil, hot-spot and aging equations of IEEE C57.91 a minute at a time. A change in the air reaches the oil at the oil's own pace, as a change in load does. The batch runs it like this, and you can too, over any span:
 
@@ -85,17 +95,20 @@ Proved of what's printed:
 - Once its options are read, `run` exits with 0 only if every unit has a total and that report was written. If the batch ends and the report is written, it exits with 0 or 1 as above.
 
 Proved of a single piece:
-- It counts as finished just if its process exited with 0 and printed an answer for that unit and span, of at most 1 MiB. The numbers are kept as they were read.
+- It counts as finished just if its process exited with 0 and printed an answer for that unit and span, of at most 1 MiB, and a look at its unit's files then found no change. The numbers are kept as they were read.
+- That look covers every file that was noted for the unit, and the first that differs is named. A piece that crashed or ran too long keeps that outcome.
 - Once its options are read, `simulate` exits with 0 only after it has written the model's result, from the temperatures that it was given.
+- The built-in model's records have none of the unit's load codes as a load, and none of the four as weather. Dropping the codes keeps every other reading, with its own time.
 - Looking up a reading gives the latest one at or before the time that's asked for, unless that one is too old.
 
 The proofs stop at the processes, the files and the text. These are only tested:
 - The model's equations, and the times at which it looks up readings, against values worked out by hand and plain versions in Stet and Python. They haven't been compared with a real transformer or another maker's simulator.
 - Starting each process with the right arguments, collecting its output, and stopping it and whatever it started.
+- When a unit's files are first noted, and telling a changed file from an unchanged one, on a fake disk and a real one.
 - That a piece the system has no room for runs later, with the same result. Too few open files are tried for real, and too few processes only on a fake system.
 - That the batch does end, and that it follows `--jobs` and `--time-limit`.
 - Writing temperatures and losses as text and reading them back with no digit lost. So it's only tested that what reaches the batch is the model's result.
-- Reading the command line and the files, choosing a unit's files, and the dates on which the last three quarters begin.
+- Reading the command line and the files, including `load_codes`, choosing a unit's files, and the dates on which the last three quarters begin.
 - Laying the report's rows out as text, and the order of the split and failed pieces.
 
 Checked as it runs: that each answer is for the unit and span that were asked for, and that its numbers are in range, or else the piece fails. An outcome for a piece that isn't running would be a bug, and stops the program with no report.

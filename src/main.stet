@@ -10,6 +10,7 @@ import ./folder
 import ./processes { Processes }
 import ./protocol
 import ./report
+import ./sources { Sources }
 import ./spans { Span }
 import ./thermal { Celsius, Temperatures }
 
@@ -74,6 +75,9 @@ fn run_fleet(fleet_folder: Path, options: RunOptions) -> u8 {
       and quarters == spans.quarters(options.year, offset)
   }
 
+  // A change to fleet.csv can't slip in between reading it and noting how it was.
+  claim before folder.read_units(_) { folder.snapshot(fleet_folder, "fleet.csv") called }
+
   // Only a bad offset, fleet.csv or simulator keeps it from running.
   claim batch.run called
     or spans.read_utc_offset(options.utc_offset) is none
@@ -100,6 +104,7 @@ fn run_fleet(fleet_folder: Path, options: RunOptions) -> u8 {
 
   utc_offset = spans.read_utc_offset(options.utc_offset)
     else return cli.report(cli.invalid("fleet-aging", "--utc-offset must be like -05:00 or +01:00"))
+  fleet_file = folder.snapshot(fleet_folder, folder.fleet_name)
   units = folder.read_units(fleet_folder) catch e { return complain(exit_bad_input, "{e}") }
   program: Setting = options.simulator?.setting() else "/proc/self/exe"
   exec.check_exists("{program} simulate") catch e {
@@ -114,7 +119,8 @@ fn run_fleet(fleet_folder: Path, options: RunOptions) -> u8 {
   }
 
   quarters = spans.quarters(options.year, utc_offset)
-  with Simulators = Processes.new(program, fleet_folder, options.time_limit) {
+  sources = Sources { folder: fleet_folder, fleet_file, units }
+  with Simulators = Processes.new(program, sources, options.time_limit) {
     chains = batch.run(ids, quarters, options.jobs else Process.cpu_count()) catch _ {
       return complain(exit_incomplete, "the batch was interrupted")
     }

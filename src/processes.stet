@@ -5,7 +5,9 @@ import system
 import tasks
 import ./batch { Ended, Job, Simulators }
 import ./chain { Outcome }
+import ./folder { Snapshot }
 import ./protocol
+import ./sources { Sources }
 
 // An answer is one short line, so these only keep a runaway simulator from filling the memory.
 const max_output_bytes = 1 << 20
@@ -13,17 +15,18 @@ const kept_error_bytes = 1000
 
 pub type Processes {
   program: Setting,
-  folder: Path,
+  sources: Sources,
   time_limit: Duration,
   waiting: List<Job> = [],  // The system has had no room for these yet.
   running: Children<Job>,
   printed: Map<Job, Printed> = Map(),  // It has each job of `running`, until that's reported.
+  rests_on: Map<Text, List<Snapshot>> = Map(),  // It has each unit whose first piece has started.
 }
 
 data Printed { output: List<u8> = [], errors: List<u8> = [] }
 
-pub fn Processes.new(program: Setting, folder: Path, time_limit: Duration) -> Processes {
-  Processes { program, folder, time_limit, running: Children<Job>.new(max_queued_bytes: 0) }
+pub fn Processes.new(program: Setting, sources: Sources, time_limit: Duration) -> Processes {
+  Processes { program, sources, time_limit, running: Children<Job>.new(max_queued_bytes: 0) }
 }
 
 pub Processes is Simulators {
@@ -34,8 +37,26 @@ pub Processes is Simulators {
   }
 
   fn wait(edit self) -> Simulators.wait {
+    // An outcome is its own process's. But once that has finished, its unit's files are checked,
+    // and it fails instead if one has changed.
+    claim before Sources.first_changed(_, files) {
+      last Processes.handle returned some(handled)
+        and (old @rests_on).get(handled.job.unit) == files
+    }
+
     claim if result is :ended(ended) {
-      last Processes.handle returned some(handled) and handled == ended
+      last Processes.handle returned some(handled)
+        and handled.job == ended.job
+        and if handled.outcome is :finished(_) {
+          last Sources.first_changed returned changed
+            and if changed is some(name) {
+              ended.outcome == :failed("{name} changed during the batch")
+            } else {
+              ended.outcome == handled.outcome
+            }
+        } else {
+          ended.outcome == handled.outcome
+        }
     }
 
     // When the last process ends, a job that was waiting for room takes its place.
@@ -43,7 +64,12 @@ pub Processes is Simulators {
 
     while not tasks.is_canceled() {
       while @running.next() is some(event) {
-        ended = @handle(event) else continue
+        var ended = @handle(event) else continue
+        if ended.outcome is :finished(_)
+            and @sources.first_changed(@rests_on[ended.job.unit]) is some(name) {
+          ended.outcome = :failed("{name} changed during the batch")
+        }
+
         @start_waiting()
         return :ended(ended)
       }
@@ -61,14 +87,20 @@ fn Processes.start_waiting(edit self) {
   claim every job in old @waiting { @waiting.has(job) or @printed.has(job) }
   claim @waiting.is_empty() or not @printed.is_empty()
 
+  // Once a unit has begun, it rests on the same snapshots, even if its first piece is split.
+  claim every unit, files in old @rests_on { @rests_on.get(unit) == files }
+
   // The simulator may be a script. In a tree, stopping it also stops whatever it started.
   options = exec.Start { output: :pipe, error: :pipe, group: :tree(0s) }
   while not @waiting.is_empty() {
+    unit = @waiting[0].unit
+    first_look = if @rests_on.has(unit) { none } else { @sources.snapshots(unit) }
     started = exec.start(@command(@waiting[0]), options)
 
     // The others may be using all the open files or processes, which isn't this job's fault.
     if started is :failed(cause) and cause.is_transient() and not @printed.is_empty() { return }
 
+    if first_look is some(files) { @rests_on[unit] = files }
     job = @waiting.remove(0)
     if not @running.add(job, started, @time_limit) { panic("a job isn't started twice") }
     @printed[job] = Printed {}
@@ -83,7 +115,7 @@ fn Processes.command(self, job: Job) -> Command {
   var oil = List<Text>(), winding = List<Text>()
   if job.piece.start is some(start) { (oil, winding) = (["{start.oil_c}"], ["{start.winding_c}"]) }
 
-  "{@program} simulate --unit={any_argument(unit)} --span={any_argument(span)} --oil-c={any_argument(oil)} --winding-c={any_argument(winding)} {any_argument(@folder)}"
+  "{@program} simulate --unit={any_argument(unit)} --span={any_argument(span)} --oil-c={any_argument(oil)} --winding-c={any_argument(winding)} {any_argument(@sources.folder)}"
 }
 
 fn Processes.handle(edit self, event: children.Event<Job>) -> Ended? {

@@ -1,6 +1,8 @@
 import exec { FakeExec, FakeStreams, Script, Scripts }
 import net
+import system { FakeDisk }
 import ./chain { Chain }
+import ./fleet
 import ./protocol { Piece }
 import ./spans { Span }
 import ./thermal { Run, Temperatures }
@@ -10,11 +12,22 @@ const job = Job { unit: "T1", piece: Piece { span: hour, start: none } }
 const result = Run { end: Temperatures { oil_c: 80, winding_c: 110 }, loss: 60 }
 const answer = protocol.write_answer("T1", hour, result)
 
-with Exec, Scripts = FakeExec.new(), Net = FakeStreams.new()
+with Exec, Scripts = FakeExec.new(),
+  Net = FakeStreams.new(),
+  Fs, Disk, FileInfo, FileControl = FakeDisk.new()
+
+// The units that these tests run. None of their files is there unless a test writes it.
+fn grid() -> Sources {
+  header =
+    "id,station,cooling,rated_mva,oil_rise_c,winding_rise_c,loss_ratio,oil_minutes,winding_minutes"
+  rows = ["T0", "T1", "T2", "T3", "T4", "-T 2"].map(id => "{id},north,onan,1,1,1,1,1,1")
+  units = fleet.parse(header + "\n" + rows.join("\n")) catch e { panic("{e}") }
+  Sources { folder: "grid", fleet_file: folder.snapshot("grid", "fleet.csv"), units }
+}
 
 // Starts the jobs at once, with a minute for each, and returns them in the order that they end.
 fn run_all(jobs: [Job]) -> List<Ended> {
-  with Simulators = Processes.new("sim", "grid", 1m) {
+  with Simulators = Processes.new("sim", grid(), 1m) {
     for each_job in jobs { expect Simulators.start(each_job) is :started }
     jobs.map(_ => {
       :ended(ended) = Simulators.wait() else panic("nothing interrupts it")
@@ -70,7 +83,7 @@ test "each piece has the whole time limit, from its own start" {
   Exec.register("sim", Script { steps: [:sleep(1h)] }, ["--unit=T2"])
   Exec.register("sim", Script { steps: [:sleep(59s), :stdout(answer)] }, ["--unit=T1"])
   slow = Job { ..job, unit: "T2" }
-  with Simulators = Processes.new("sim", "grid", 1m) {
+  with Simulators = Processes.new("sim", grid(), 1m) {
     expect Simulators.start(slow) is :started
     _ = tasks.sleep(30s)
     expect Simulators.start(job) is :started
@@ -81,7 +94,7 @@ test "each piece has the whole time limit, from its own start" {
 
 test "a wait that's canceled gives no outcome" {
   Exec.register("sim", Script { steps: [:stdout(answer), :sleep(1h)] })
-  with Simulators = Processes.new("sim", "grid", 1m) {
+  with Simulators = Processes.new("sim", grid(), 1m) {
     expect Simulators.start(job) is :started
     _ = tasks.within(1s, () => Simulators.wait())
     expect Simulators.wait.calls[0].result is some(:canceled | :timed_out)
@@ -128,7 +141,7 @@ test "a piece doesn't fail because another is using the last open files" {
     Exec.register("sim", Script { steps }, ["--unit={unit}"])
   }
 
-  with Simulators = Processes.new("sim", "grid", 1m) {
+  with Simulators = Processes.new("sim", grid(), 1m) {
     expect Simulators.start(job) is :started
     Exec.spawn.answer_next(:failed(:too_many))
     expect Simulators.start(other) is :started
@@ -187,7 +200,7 @@ test "whichever processes die or hang, a unit has its whole total or a failed pi
   }
 
   chains = simulate(() => {
-    with Simulators = Processes.new("sim", "grid", 1m) { batch.run(units, quarters, 2) }
+    with Simulators = Processes.new("sim", grid(), 1m) { batch.run(units, quarters, 2) }
   }) catch _ {
     // The simulation also breaks calls of Simulators itself. Only that may end the batch early.
     expect Simulators.start.calls.any(call => call.result is not some(:started))
@@ -248,7 +261,7 @@ fn run_in(small_system: SmallSystem, habits: [Habit], slots: Few) -> List<Chain>
     }
   }
 
-  with Exec = small_system, Simulators = Processes.new("sim", "grid", 1m) {
+  with Exec = small_system, Simulators = Processes.new("sim", grid(), 1m) {
     batch.run(Set.of(units), two_quarters, slots).values()
   }
 }
@@ -270,4 +283,56 @@ test "if there's no room for any process, each unit fails and says why" (slots: 
   refusal = each_refusal()
   chains = run_in(SmallSystem { room: 0, refusal }, [Habit.finishes; 5], slots)
   expect chains.count(chain => chain.failure == "the simulator didn't start: {refusal}") == 5
+}
+
+const load_changed = Outcome.failed("load/T1.csv changed during the batch")
+
+test "after a change, a piece that crashes or runs too long is reported as usual" {
+  (script, outcome) = each(
+    (Script { steps: [:sleep(1s), :stdout(answer)] }, load_changed),
+    (Script { steps: [:sleep(1s), :stdout(answer)], code: 7 }, Outcome.failed("exit code 7")),
+    (Script { steps: [:sleep(1h)] }, Outcome.too_slow),
+  )
+  Exec.register("sim", script)
+  with Simulators = Processes.new("sim", grid(), 1m) {
+    expect Simulators.start(job) is :started
+    Fs.write_file("grid/load/T1.csv", "new")
+    expect Simulators.wait() == :ended(Ended { job, outcome })
+  }
+}
+
+test "the half of a first piece rests on the files as they were before the whole" {
+  half = Job { ..job, piece: Piece { span: Span { from: 0, to: 30 }, start: none } }
+  register_answers("T1", 0, 30)
+  Exec.register("sim", Script { steps: [:sleep(1h)] }, ["--span={hour}"])
+  with Simulators = Processes.new("sim", grid(), 1m) {
+    expect Simulators.start(job) is :started
+    Fs.write_file("grid/load/T1.csv", "new")
+    expect Simulators.wait() == :ended(Ended { job, outcome: :too_slow })
+    expect Simulators.start(half) is :started
+    expect Simulators.wait() == :ended(Ended { job: half, outcome: load_changed })
+  }
+}
+
+test "a first piece that waits for room rests on the files as they are when it does start" {
+  other = Job { ..job, unit: "T2" }
+  for unit in ["T1", "T2"] { register_answers(unit, 0, 60) }
+  with Simulators = Processes.new("sim", grid(), 1m) {
+    expect Simulators.start(other) is :started
+    Exec.spawn.answer_next(:failed(:too_many))
+    expect Simulators.start(job) is :started
+    Fs.write_file("grid/load/T1.csv", "new")
+    expect Simulators.wait() == :ended(Ended { job: other, outcome: :finished(result) })
+    expect Simulators.wait() == :ended(Ended { job, outcome: :finished(result) })
+  }
+}
+
+test "a write that leaves a file's size and times alone is still a change" {
+  register_answers("T1", 0, 60)
+  Fs.files["grid/load/T1.csv"] = copy "50".bytes
+  with Simulators = Processes.new("sim", grid(), 1m) {
+    expect Simulators.start(job) is :started
+    Fs.files["grid/load/T1.csv"] = copy "60".bytes
+    expect Simulators.wait() == :ended(Ended { job, outcome: load_changed })
+  }
 }
