@@ -162,6 +162,14 @@ test "records that begin at local midnight cover the local year" with scenarios 
   })
 }
 
+test "an offset can't begin with a fraction of a second" with scenarios {
+  with_grid(() => {
+    result = run_command("run grid --year 2026 --utc-offset {each(".5Z", ".5+01:00")}")
+    expect result.exit_code == 2 and result.stdout == "" and result.stderr.contains("--utc-offset")
+    expect result == run_command("run grid --year 2026 --utc-offset EST")
+  })
+}
+
 test "slow quarters are split, and the loss is that of one unbroken run" with scenarios {
   with_grid(() => {
     // T1 is still heating up at the end of June and in mid-August, where two of its pieces meet.
