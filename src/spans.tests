@@ -18,6 +18,21 @@ test "an offset is written as in a timestamp" {
   expect offsets[..] == [-300, 345, 0, none, none, none]
 }
 
+test "an offset is accepted only by itself, with nothing before or after it" {
+  extras = ["", " ", "0", "00", ":00", ".", ".0", ".5", ",5", ".000000001", "T", "Z", "+", "-"]
+  offsets = [("Z", 0), ("z", 0), ("+01:00", 60), ("+0100", 60), ("-0530", -330), ("-00:00", 0)]
+  for (offset, minutes) in offsets {
+    for before in extras {
+      for after in extras {
+        expected = if before.is_empty() and after.is_empty() { minutes } else { none }
+        expect read_utc_offset("{before}{offset}{after}") == expected
+      }
+    }
+  }
+
+  expect read_utc_offset("+01") == 60
+}
+
 test "a year west of Greenwich starts later" {
   expect "{quarters(2026, -300)[0]}" == "2026-01-01T05:00:00Z/2026-04-01T05:00:00Z"
 }
