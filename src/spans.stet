@@ -64,8 +64,10 @@ pub fn is_unbroken(spans: [Span]) -> Bool {
   spans.size > 0 and every at in 1..spans.size { spans[at - 1].to == spans[at].from }
 }
 
-// Reads the end of an RFC 3339 time, such as -05:00, as a number of minutes ahead of UTC.
+// Reads the offset of an RFC 3339 time, such as -05:00, as a number of minutes ahead of UTC.
 pub fn read_utc_offset(text: Str) -> time.Offset? {
+  // Anything that came before the offset would be read as part of the time.
+  if text.get(0) is not some('+' | '-' | 'Z' | 'z') { return none }
   (_, offset) = time.Timestamp.parse_zoned("2000-01-01T00:00:00{text}") catch _ { return none }
   offset
 }
