@@ -3,12 +3,6 @@
 ## Open questions about the spec
 - **Is 8763.368 or 8763.408 hours right for a 50 MVA unit at rated load, with one hour at -60 MVA on 1 July?** The owner's example gives the first, which is what the equations give with no rounding. The program gives the second, since a fleet with no codes has to keep its report. It rounds temperatures to millionths in each minute, so under a load that never varies, the oil stops 0.00009 °C short of settling. The alternative is to carry more digits, which would change existing reports and the simulator's answers.
 - **What if another simulator follows a link out of the fleet's folder?** The batch may not look there, so it checks only the link, and misses a change to the file behind it. The unit still gets a total, as a fleet whose files stay as they are has to. The alternatives are to fail every such unit, or to let the batch read outside the folder.
-- **Should the air's temperature act at once?** Here it reaches the oil through the oil's time constant. The standard's simpler method can be read as adding it straight to the oil's rise, which gives 7 to 8% more loss on the made-up fleet. An engineer should check this against the standard or a trusted tool.
-- **Which simulator?** The spec speaks of "the thermal simulator" and gives none. So this program has its own, on the equations of IEEE C57.91, and can run another in its place.
-- **What does the year's first piece start from?** It has no predecessor. It starts from the temperatures at which the first minute's load and weather would hold the transformer steady.
-- **When does splitting stop?** At one minute. A one-minute piece that runs too long has failed.
-- **What if the records have a hole?** A total that guessed at missing weeks would pass for a whole one. So a reading lasts only for a set time, and a piece with a minute that no reading covers fails. Load and weather share that time, so with hourly weather, load readings that are due every 15 minutes can be an hour apart unnoticed. The alternative is a column for each.
-- **May a simulator's helpers outlive it?** No, they're killed as it exits, so an answer that's still passing through one can be lost, which fails the piece. The alternative is a grace period, which every piece that leaves a process behind would wait out.
 
 ## What must always hold
 1. When a piece is split, its two halves cover its minutes exactly, with no gap or overlap.
@@ -22,6 +16,11 @@
 9. A fleet with no codes, whose files stay as they are, gets the report that it got before codes and changes were looked for.
 
 ## Other rules
+- The thermal simulator is this program's own, on the equations of IEEE C57.91, unless `--simulator` names another. In it, the air acts through the oil's time constant.
+- The year's first piece starts from the temperatures at which the first minute's load and weather would hold the transformer steady.
+- Splitting stops at one minute. A one-minute piece that runs too long has failed.
+- A piece with a minute that no reading covers fails. Load and weather share one `reading_minutes`, so with hourly weather, load readings that are due every 15 minutes can be an hour apart unnoticed.
+- A simulator's helpers are killed as it exits. An answer that's still passing through one can be lost, which fails the piece.
 - After a piece fails, the rest of that unit's year isn't run. Only a piece that ran too long is run again.
 - If the system has too few open files or processes for `--jobs`, a piece waits until another has ended, and its time limit begins when it does start. It fails if there's no room for it even with no other running.
 - The time limit is wall-clock time, and each half gets all of it. A piece that's over it is killed at once, with every process that it started, even if it has already printed its answer.

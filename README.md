@@ -67,7 +67,7 @@ Writing to a file, adding to it, replacing, removing or creating it are all chan
 - One to a file that the batch can't reach, though another simulator can, such as a file behind a link that leads out of the folder. Nor are any other files of such a simulator checked.
 
 ## The simulator
-The built-in simulator steps through the top-oil, hot-spot and aging equations of IEEE C57.91 a minute at a time. A change in the air reaches the oil at the oil's own pace, as a change in load does. The batch runs it like this, and you can too, over any span:
+The built-in simulator steps through the top-oil, hot-spot and aging equations of IEEE C57.91 a minute at a time. A change in the air reaches the oil at the oil's own pace, as a change in load does. That's our choice: adding the air at once gave 7 to 8% more loss on the made-up fleet. The batch runs the simulator like this, and you can too, over any span:
 
     out/fleet-aging simulate --unit=T1 --span=2026-04-01T00:00:00Z/2026-07-01T00:00:00Z --oil-c=46.107123 --winding-c=57.030574 tmp/grid
 
@@ -104,6 +104,7 @@ Proved of a single piece:
 The proofs stop at the processes, the files and the text. These are only tested:
 - The model's equations, and the times at which it looks up readings, against values worked out by hand and plain versions in Stet and Python. They haven't been compared with a real transformer or another maker's simulator.
 - Starting each process with the right arguments, collecting its output, and stopping it and whatever it started.
+- That no value but a code is dropped from the records, and that a code's row needs a valid, rising time.
 - When a unit's files are first noted, and telling a changed file from an unchanged one, on a fake disk and a real one.
 - That a piece the system has no room for runs later, with the same result. Too few open files are tried for real, and too few processes only on a fake system.
 - That the batch does end, and that it follows `--jobs` and `--time-limit`.
