@@ -1,8 +1,7 @@
 # Notes
 
 ## Open questions about the spec
-- **Is 8763.368 or 8763.408 hours right for a 50 MVA unit at rated load, with one hour at -60 MVA on 1 July?** The owner's example gives the first, which is what the equations give with no rounding. The program gives the second, since a fleet with no codes has to keep its report. It rounds temperatures to millionths in each minute, so under a load that never varies, the oil stops 0.00009 °C short of settling. The alternative is to carry more digits, which would change existing reports and the simulator's answers.
-- **What if another simulator follows a link out of the fleet's folder?** The batch may not look there, so it checks only the link, and misses a change to the file behind it. The unit still gets a total, as a fleet whose files stay as they are has to. The alternatives are to fail every such unit, or to let the batch read outside the folder.
+None.
 
 ## What must always hold
 1. When a piece is split, its two halves cover its minutes exactly, with no gap or overlap.
@@ -11,15 +10,19 @@
 4. That sum equals the loss from one unbroken run over the same minutes, however the year was split.
 5. A transformer with any failed piece is reported as incomplete, and is never given a partial total.
 6. Every transformer is in the report, and so is every piece that was split or failed. One transformer's trouble doesn't change another's result.
-7. A code for "no reading" is never used as a load or a temperature, and never makes an earlier reading last longer.
+7. A code for "no reading", or a blank, is never used as a load or a temperature, and never makes an earlier reading last longer.
 8. A unit's total comes from one version of its files, or the unit is incomplete.
-9. A fleet with no codes, whose files stay as they are, gets the report that it got before codes and changes were looked for.
+9. Without `--fill-gaps`, a fleet with no codes or blanks, whose files stay as they are, gets the report that it got before codes and changes were looked for.
+10. A total that rests on filled minutes says how many. Neither that count nor the total depends on how the year was split.
+11. Filling never changes a minute that a reading covers, never uses a code or a blank, and never touches a gap that's longer than asked.
+12. `gaps` and the built-in simulator agree on where each unit's gaps are, and on what it takes to fill them.
 
 ## Other rules
 - The thermal simulator is this program's own, on the equations of IEEE C57.91, unless `--simulator` names another. In it, the air acts through the oil's time constant.
+- The built-in simulator rounds temperatures to millionths in each minute, so a total's last digits can differ from those of the unrounded equations. The owner has confirmed the rounded figures.
 - The year's first piece starts from the temperatures at which the first minute's load and weather would hold the transformer steady.
 - Splitting stops at one minute. A one-minute piece that runs too long has failed.
-- A piece with a minute that no reading covers fails. Load and weather share one `reading_minutes`, so with hourly weather, load readings that are due every 15 minutes can be an hour apart unnoticed.
+- A piece with a minute that no reading covers fails, unless that minute is filled. Load and weather share one `reading_minutes`, so with hourly weather, load readings that are due every 15 minutes can be an hour apart unnoticed.
 - A simulator's helpers are killed as it exits. An answer that's still passing through one can be lost, which fails the piece.
 - After a piece fails, the rest of that unit's year isn't run. Only a piece that ran too long is run again.
 - If the system has too few open files or processes for `--jobs`, a piece waits until another has ended, and its time limit begins when it does start. It fails if there's no room for it even with no other running.
@@ -28,7 +31,10 @@
 - Units are reported in the order of fleet.csv, and a unit's pieces in the order that they ran. The report's times are in UTC, whatever `--utc-offset` is.
 - Columns that README.md doesn't name are ignored, so a misspelled `reading_minutes` leaves it at 60, and a misspelled `load_codes` leaves the four usual codes.
 - A mistake anywhere in fleet.csv, such as a repeated id, stops the batch before it starts anything. A mistake anywhere in a load or weather file, even outside the year, fails the first piece of each unit that uses it.
-- A minute uses the latest reading at or before its start, with no interpolation. A negative load heats as much as a positive one.
+- A minute that a reading covers uses the latest reading at or before its start, with no interpolation. So a reading at 02:00:01 first covers 02:01, and a gap before it includes 02:00. A negative load heats as much as a positive one.
+- A gap is within one file. Where a gap in the load meets one in the weather, each has its own length.
+- A cell with only spaces in it is blank. A file without its `load_mva` or `ambient_c` column has a mistake, and isn't a file of blanks.
+- With `--fill-gaps`, a `filled_minutes` that isn't a whole number is no more valid than one that's out of range. Without the option, the field is ignored.
 - The air has to be from -100 to 100 °C, and the oil and the winding from -100 to 300 °C. Anything else, unless it's a code, is taken for a bad record, and fails the piece.
 - A new mode, owner or number of hard links isn't a change to a file. Anything else that moves its times counts as one, such as `touch`, or setting the mode that it already had, since that looks just like a change that was undone. So does becoming readable or unreadable.
 - A link in the fleet's folder can't lead this program out of it, and the batch warns of one that tries to.
