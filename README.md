@@ -42,7 +42,7 @@ It exits with 0 if every unit has a total, 1 if any is incomplete, 2 if it could
 
 Times are RFC 3339, such as `2026-01-01T00:15:00Z`, and have to rise. A reading holds until the next one, but no longer than the unit's `reading_minutes`. A unit whose readings leave out any minute of the year is incomplete.
 
-The values -99, -99.9, -999 and -9999 are a recorder's codes for "no reading", however they're spelled, so -99.00 is one too. A row with a code still needs a valid, rising time, and is otherwise passed over: the reading before it goes on, for no longer than `reading_minutes` from its own time. **A code that isn't listed passes for a real reading** if it's within the ranges, which are -100 to 100 °C for the air, and any load that keeps the oil and the winding within 300 °C.
+The values -99, -99.9, -999 and -9999 are a recorder's codes for "no reading", however they're spelled, so -99.00 is one too. A blank value is no reading either, even with `load_codes` of `none`. A row with a code or a blank still needs a valid, rising time, and is otherwise passed over: the reading before it goes on, for no longer than `reading_minutes` from its own time. **A code that isn't listed passes for a real reading** if it's within the ranges, which are -100 to 100 °C for the air, and any load that keeps the oil and the winding within 300 °C.
 
 | Column of fleet.csv | Meaning |
 |-|-|
@@ -104,7 +104,7 @@ Proved of a single piece:
 The proofs stop at the processes, the files and the text. These are only tested:
 - The model's equations, and the times at which it looks up readings, against values worked out by hand and plain versions in Stet and Python. They haven't been compared with a real transformer or another maker's simulator.
 - Starting each process with the right arguments, collecting its output, and stopping it and whatever it started.
-- That no value but a code is dropped from the records, and that a code's row needs a valid, rising time.
+- That a blank is dropped from the records, that no other value but a code is, and that such a row needs a valid, rising time.
 - When a unit's files are first noted, and telling a changed file from an unchanged one, on a fake disk and a real one.
 - That a piece the system has no room for runs later, with the same result. Too few open files are tried for real, and too few processes only on a fake system.
 - That the batch does end, and that it follows `--jobs` and `--time-limit`.

@@ -397,6 +397,31 @@ test "a recorder's code covers no minute, and doesn't make a reading last longer
   })
 }
 
+test "a blank covers no minute, and doesn't make a reading last longer" with scenarios {
+  with_grid(() => {
+    write_rows("fleet", columns, ["T1", "T2"].map(id => fifty_mva(id, 300_000)))
+    write_load("T1", [
+      "2026-01-01T00:00:00Z,50", "2026-05-01T00:00:00Z,", "2026-07-01T00:00:00Z,50",
+    ])
+    write_load("T2", [
+      "2026-01-01T00:00:00Z,50", "2026-07-01T00:00:00Z,", "2026-07-28T08:01:00Z,50",
+    ])
+    write_weather("north", [
+      "2026-01-01T00:00:00Z,30", "2026-02-01T00:00:00Z,", "2026-07-01T00:00:00Z,30",
+    ])
+    stdout = """
+      unit  hours lost  % of life
+      T1      8760.000     4.8667
+      T2    incomplete
+
+      unit  piece                                      what happened
+      T2    2026-07-01T00:00:00Z/2026-10-01T00:00:00Z  failed: exit code 1: fleet-aging: no load reading covers 2026-07-28T08:00:00Z
+
+      """
+    expect run_command("run grid --year 2026") == CommandResult { exit_code: 1, stdout }
+  })
+}
+
 test "load_codes replaces the usual codes for that unit's load, and not for its weather"
     with scenarios {
   with_grid(() => {

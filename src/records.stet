@@ -36,8 +36,8 @@ pub Codes is FromText {
 
 type Ambient = F64 where -100.0 <= it <= 100.0 or usual_codes.has(it), "must be from -100 to 100"
 
-data LoadRow { time: Moment, load_mva: Load }
-data WeatherRow { time: Moment, ambient_c: Ambient }
+data LoadRow { time: Moment, load_mva: Load? }
+data WeatherRow { time: Moment, ambient_c: Ambient? }
 
 LoadRow is csv.Csv
 WeatherRow is csv.Csv
@@ -49,24 +49,23 @@ pub OutOfOrder is Shown {
 }
 
 pub fn parse_load(text: Str, own_codes: Codes? = none) -> Series {
-  rows = parse<LoadRow>(text, row => Reading { time: row.time, value: row.load_mva })
+  rows = parse<LoadRow>(text, row => (row.time, row.load_mva))
   rows.without(if own_codes is some(codes) { codes.values } else { usual_codes })
 }
 
 pub fn parse_weather(text: Str) -> Series {
-  rows = parse<WeatherRow>(text, row => Reading { time: row.time, value: row.ambient_c })
+  rows = parse<WeatherRow>(text, row => (row.time, row.ambient_c))
   rows.without(usual_codes)
 }
 
-fn parse<Row: csv.Csv + Owned>(text: Str, to_reading: fn(Row) -> Reading) -> Series {
-  var rows = csv.named_reader(text, ','), readings = List<Reading>()
+// A row whose value is blank is no reading, but its time still has to be valid and rise.
+fn parse<Row: csv.Csv + Owned>(text: Str, cells_of: fn(Row) -> (Moment, F64?)) -> Series {
+  var rows = csv.named_reader(text, ','), readings = List<Reading>(), latest: Moment? = none
   while rows.next() {
-    reading = to_reading(rows.decode<Row>(csv.RecordOptions { trim_cells: true }))
-    if readings.last() is some(previous) and reading.time <= previous.time {
-      fail OutOfOrder { line: rows.line }
-    }
-
-    readings.push(reading)
+    (time, cell) = cells_of(rows.decode<Row>(csv.RecordOptions { trim_cells: true }))
+    if latest is some(previous) and time <= previous { fail OutOfOrder { line: rows.line } }
+    latest = time
+    if cell is some(value) { readings.push(Reading { time, value }) }
   }
 
   Series { readings }

@@ -19,9 +19,9 @@ test "times have to rise" {
   }
 }
 
-test "a load has to be a number" {
+test "a load has to be a number, unless it's blank" {
   expect parse_load(
-    "time,load_mva\n1970-01-01T00:00:00Z,{each("", "n/a", "NaN", "inf")}\n"
+    "time,load_mva\n1970-01-01T00:00:00Z,{each("-", "n/a", "NaN", "inf")}\n"
   ) fails csv.RecordError { line: 2, .. }
 }
 
@@ -45,8 +45,10 @@ test "the search agrees with a look at every reading" (times: List<u8>, now: u8,
   expect series.at(minute(now), 1m * lifetime) == latest.map(at => F64(at))
 }
 
-// What a recorder may write: its codes, in several spellings, and real values that are near them.
+// What a recorder may write: blanks, its codes in several spellings, and real values near them.
 table Cell      | text: Str | value: F64? {
+  blank         | ""        | none
+  spaces        | "  "      | none
   ninety_nine   | "-99"     | none
   with_zeros    | "-099.00" | none
   with_exponent | "-9.9e1"  | none
@@ -104,4 +106,14 @@ test "a unit's own codes are all that's left out of its load" (own: List<i16>, o
   for at, value in values {
     expect load.at(minute(at), 1m) == if codes.values.has(value) { none } else { value }
   }
+}
+
+test "a blank is no reading, whatever the unit's codes are" (own_codes: Codes?) {
+  expect parse_load("time,load_mva\n1970-01-01T00:00:00Z,\n", own_codes).readings.is_empty()
+}
+
+test "a file without its column of values has a mistake, and isn't all blank" {
+  text = "time,value\n1970-01-01T00:00:00Z,5\n"
+  expect parse_load(text) fails csv.RecordError { column: "load_mva", .. }
+  expect parse_weather(text) fails csv.RecordError { column: "ambient_c", .. }
 }
