@@ -56,6 +56,24 @@ The values -99, -99.9, -999 and -9999 are a recorder's codes for "no reading", h
 | `reading_minutes` | The longest that a reading lasts. Without this column it's 60 |
 | `load_codes` | Numbers with spaces between them, which replace the four codes for this unit's load, or `none` for no codes. A blank cell, or no such column, means the four. Weather always has the four |
 
+## Gaps in the records
+A gap is an unbroken run of minutes that no reading in a file covers, by the unit's `reading_minutes`. `gaps` lists each one that touches the year, and starts no simulator. Here it is on the fleet above, with a few hours cut out:
+
+    sed -i '/^2026-03-31T2[1-3]/d; /^2026-04-01T0[01]/d' tmp/grid/load/T1.csv
+    sed -i '/^2026-12-31/d' tmp/grid/weather/coast.csv
+    out/fleet-aging gaps tmp/grid --year 2026
+
+That prints:
+
+    file               fill needed  gap
+    load/T1.csv                255  2026-03-31T21:45:00Z/2026-04-01T02:00:00Z
+    load/T2.csv              never  no such file or folder
+    weather/coast.csv        never  2026-12-31T00:00:00Z/2027-01-01T00:00:00Z
+
+`gap` is the part within the year, in UTC. `fill needed` is the gap's whole length in minutes, even across the year's edge, or `never` if it lacks a reading on one side. A file that's missing or has a mistake gets one row, with the reason. Rows go by file name, in byte order, then by start, then by `fill needed`, and one that several units share appears once.
+
+It takes `--utc-offset` as `run` does. With no rows it prints `No gaps.` and exits with 0, and otherwise with 1. Exit codes 2 and 3 are as for `run`.
+
 ## Files that change during a batch
 **If a recorder is still writing to the folder, copy the folder and run the batch on the copy.**
 

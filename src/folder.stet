@@ -4,7 +4,7 @@ import io
 import system { FileTime }
 import xxh
 import ./fleet { Unit }
-import ./records
+import ./records { Series }
 import ./thermal { Model }
 
 // A file that's missing or wrong. `name` is its path inside the folder.
@@ -37,9 +37,15 @@ pub fn read_model(folder: Path, id: Str) -> Model {
   units = read_units(folder)
   unit = units.first_where(unit => unit.id == id)
     else fail BadFile { name: fleet_name, reason: "{id} isn't listed" }
-  load = read(folder, load_name(unit), text => records.parse_load(text, unit.load_codes))
-  weather = read(folder, weather_name(unit), text => records.parse_weather(text))
-  Model { unit, load, weather }
+  Model { unit, load: read_load(folder, unit), weather: read_weather(folder, unit) }
+}
+
+pub fn read_load(folder: Path, unit: Unit) -> Series {
+  read(folder, load_name(unit), text => records.parse_load(text, unit.load_codes))
+}
+
+pub fn read_weather(folder: Path, unit: Unit) -> Series {
+  read(folder, weather_name(unit), text => records.parse_weather(text))
 }
 
 fn read<T: Owned, E: Shown>(folder: Path, name: Str, parse: fn(Str) -> T fails E) -> T {

@@ -7,6 +7,7 @@ import unix
 import ./batch { Simulators }
 import ./chain { Chain }
 import ./folder
+import ./listing
 import ./processes { Processes }
 import ./protocol
 import ./report
@@ -18,6 +19,7 @@ import ./thermal { Celsius, Temperatures }
 type Action =
   | run(folder: cli.File, RunOptions)            // simulate every unit over a year
   | simulate(folder: cli.File, SimulateOptions)  // simulate one unit over one span of minutes
+  | gaps(folder: cli.File, GapsOptions)          // list the gaps in a year's records
 
 data RunOptions {
   year: spans.Year,             // the calendar year to simulate
@@ -36,6 +38,11 @@ data SimulateOptions {
   winding_c: Celsius?,  // the hottest spot's temperature at the start
 } where (oil_c is none) == (winding_c is none), "--oil-c and --winding-c go together"
 
+data GapsOptions {
+  year: spans.Year,             // the calendar year to look at
+  utc_offset: Text = "+00:00",  // the time zone in which the year begins, such as -05:00
+}
+
 Action is cli.Cli
 
 RunOptions is cli.Cli {
@@ -43,6 +50,7 @@ RunOptions is cli.Cli {
 }
 
 SimulateOptions is cli.Cli { unit as "--unit ID", span as "--span FROM/TO" }
+GapsOptions is cli.Cli { utc_offset as "--utc-offset OFFSET" }
 
 const exit_incomplete: u8 = 1
 const exit_bad_input: u8 = 2
@@ -52,7 +60,8 @@ fn main() -> u8 {
   // Each command's exit code is the program's, and main adds nothing to its output.
   claim every run_fleet returned exit_code { result == exit_code }
   claim every simulate_piece returned exit_code { result == exit_code }
-  claim never uses Stdout except [run_fleet, simulate_piece, cli.read, cli.report]
+  claim every list_gaps returned exit_code { result == exit_code }
+  claim never uses Stdout except [run_fleet, simulate_piece, list_gaps, cli.read, cli.report]
 
   // Only the batch starts pieces and takes their outcomes, and its claims say how.
   claim never uses Simulators except [batch.run]
@@ -61,6 +70,7 @@ fn main() -> u8 {
   match action {
     :run(fleet_folder, options) => run_fleet(fleet_folder.path(), options)
     :simulate(fleet_folder, options) => simulate_piece(fleet_folder.path(), options)
+    :gaps(fleet_folder, options) => list_gaps(fleet_folder.path(), options)
   }
 }
 
@@ -102,8 +112,7 @@ fn run_fleet(fleet_folder: Path, options: RunOptions) -> u8 {
     }
   }
 
-  utc_offset = spans.read_utc_offset(options.utc_offset)
-    else return cli.report(cli.invalid("fleet-aging", "--utc-offset must be like -05:00 or +01:00"))
+  utc_offset = spans.read_utc_offset(options.utc_offset) else return refuse_offset()
   fleet_file = folder.snapshot(fleet_folder, folder.fleet_name)
   units = folder.read_units(fleet_folder) catch e { return complain(exit_bad_input, "{e}") }
   program: Setting = options.simulator?.setting() else "/proc/self/exe"
@@ -156,6 +165,19 @@ fn SimulateOptions.start(self) -> Temperatures? {
   claim result?.oil_c == @oil_c and result?.winding_c == @winding_c
 
   Temperatures { oil_c: try @oil_c, winding_c: try @winding_c }
+}
+
+fn list_gaps(fleet_folder: Path, options: GapsOptions) -> u8 {
+  utc_offset = spans.read_utc_offset(options.utc_offset) else return refuse_offset()
+  units = folder.read_units(fleet_folder) catch e { return complain(exit_bad_input, "{e}") }
+  quarters = spans.quarters(options.year, utc_offset)
+  findings =
+    listing.survey(fleet_folder, units, Span { from: quarters[0].from, to: quarters[3].to })
+  print_and_exit(if findings.is_empty() { 0 } else { exit_incomplete }, listing.write(findings))
+}
+
+fn refuse_offset() -> u8 {
+  cli.report(cli.invalid("fleet-aging", "--utc-offset must be like -05:00 or +01:00"))
 }
 
 fn print_and_exit(exit_code: u8, output: Str) -> u8 {

@@ -663,3 +663,124 @@ test "a unit is incomplete just if one of its files changes while it rests on th
     expect result.exit_code == if failures.is_empty() { 0 } else { 1 }
   })
 }
+
+// With readings that last this long, one on 1 January runs out at 22:00 on 31 March.
+const nearly_a_quarter = 129_480
+
+// Readings that leave no gap from 1 June on, if they last nearly a quarter.
+fn from_june(value: Int) -> List<Text> {
+  ["06-01", "08-01", "10-15"].map(day => "2026-{day}T00:00:00Z,{value}")
+}
+
+test "gaps lists each gap and each bad file once, in order, and starts no simulator"
+    with scenarios {
+  with_grid(() => {
+    write_rows(
+      "fleet",
+      columns,
+      [
+        fifty_mva("T2", nearly_a_quarter),
+        fifty_mva("T10", nearly_a_quarter),
+        fifty_mva("T3", nearly_a_quarter + 60),
+        fifty_mva("T1", nearly_a_quarter),
+      ].map(row => row.replace("north", "w")),
+    )
+    write_load("T1", [
+      "2026-01-01T00:00:00Z,50",
+      "2026-04-01T02:00:00Z,50",
+      "2026-06-01T00:00:00Z,50",
+      "2026-08-01T00:00:00Z,-99",
+      "2026-08-30T00:00:00Z,50",
+      "2026-10-15T00:00:00Z,50",
+    ])
+    write_load(
+      "T10",
+      [
+        "2025-01-01T00:00:00Z,50",
+        "2025-10-02T00:00:00Z,50",
+        "2026-01-01T01:00:00Z,50",
+        "2026-03-15T00:00:00Z,50",
+      ] + from_june(50),
+    )
+    act_on(:load_2, :remove_it)
+    write_load("T3", [])
+    write_weather("w", [
+      "2026-01-01T00:00:00Z,30",
+      "2026-04-01T00:00:00Z,30",
+      "2026-06-01T00:00:00Z,30",
+      "2026-08-01T00:00:00Z,30",
+      "2026-10-02T02:00:00Z,30",
+    ])
+    stdout = """
+      file           fill needed  gap
+      load/T1.csv            240  2026-03-31T22:00:00Z/2026-04-01T02:00:00Z
+      load/T1.csv            120  2026-08-29T22:00:00Z/2026-08-30T00:00:00Z
+      load/T10.csv          1620  2026-01-01T00:00:00Z/2026-01-01T01:00:00Z
+      load/T2.csv          never  no such file or folder
+      load/T3.csv          never  2026-01-01T00:00:00Z/2027-01-01T00:00:00Z
+      weather/w.csv          120  2026-03-31T22:00:00Z/2026-04-01T00:00:00Z
+      weather/w.csv           60  2026-03-31T23:00:00Z/2026-04-01T00:00:00Z
+      weather/w.csv        never  2026-12-31T00:00:00Z/2027-01-01T00:00:00Z
+      weather/w.csv        never  2026-12-31T01:00:00Z/2027-01-01T00:00:00Z
+
+      """
+    expect run_command("gaps grid --year 2026") == CommandResult { exit_code: 1, stdout }
+    expect Exec.calls.is_empty()
+  })
+}
+
+test "gaps that start together go by the fill that they need, and a shared row appears once"
+    with scenarios {
+  with_grid(() => {
+    write_rows("fleet", "{columns},load_codes", [
+      fifty_mva("T1", 600_000) + ",none",
+      fifty_mva("T2", 600_060) + ",",
+      fifty_mva("T3", 600_000).replace("north", "south") + ",0",
+      fifty_mva("T4", 600_060).replace("north", "south") + ",",
+    ])
+    write_load("T1", ["2026-01-01T00:00:00Z,-99"])
+    write_load("T2", ["2026-01-01T00:00:00Z,-99", "2026-01-02T00:00:00Z,50"])
+    write_load("T3", ["2026-01-01T00:00:00Z,0", "2026-01-03T00:00:00Z,50"])
+    write_load("T4", ["2026-01-01T00:00:00Z,n/a"])
+    write_weather("north", ["2024-11-10T07:00:00Z,30", "2026-01-01T00:40:00Z,30"])
+    write_weather("south", ["2026-02-01T00:00:00Z,", "2026-01-01T00:00:00Z,30"])
+    stdout = """
+      file               fill needed  gap
+      load/T2.csv              never  2026-01-01T00:00:00Z/2026-01-02T00:00:00Z
+      load/T3.csv              never  2026-01-01T00:00:00Z/2026-01-03T00:00:00Z
+      load/T4.csv              never  load_mva: must be a number, on line 2
+      weather/north.csv           40  2026-01-01T00:00:00Z/2026-01-01T00:40:00Z
+      weather/north.csv          100  2026-01-01T00:00:00Z/2026-01-01T00:40:00Z
+      weather/south.csv        never  line 3: the time isn't later than the one above it
+
+      """
+    expect run_command("gaps grid --year 2026") == CommandResult { exit_code: 1, stdout }
+  })
+}
+
+test "a gap that ends as the local year begins isn't listed" with scenarios {
+  with_grid(() => {
+    write_rows("fleet", columns, [fifty_mva("T1", 300_000)])
+    write_load("T1", [
+      "2024-01-01T00:00:00Z,50", "2026-01-01T05:00:00Z,50", "2026-07-01T00:00:00Z,50",
+    ])
+    write_weather("north", ["2026-01-01T00:00:00Z,30", "2026-07-01T00:00:00Z,30"])
+    expect run_command("gaps grid --year 2026 --utc-offset -05:00")
+      == CommandResult { stdout: "No gaps.\n" }
+    expect run_command("gaps grid --year 2026").exit_code == 1
+  })
+}
+
+test "gaps refuses what run refuses, and a list that's lost isn't a success" with scenarios {
+  with_grid(() => {
+    for arguments in ["nowhere --year 2026", "grid --year 2026 --utc-offset EST"] {
+      result = run_command("gaps {arguments}")
+      expect result.exit_code == 2 and result == run_command("run {arguments}")
+    }
+
+    expect run_command("gaps grid").exit_code == 2
+    process = start_command("gaps grid --year {each(2026, 2027)}")
+    process.close_output()
+    expect process.wait_for_exit(1m) == 3
+  })
+}

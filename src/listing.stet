@@ -1,0 +1,55 @@
+// The output of `gaps`: every gap in the fleet's files, and every file that can't be read.
+import unicode
+import ./fleet { Unit }
+import ./folder { BadFile }
+import ./gaps { Gap }
+import ./records { Series }
+import ./spans { Span }
+
+pub type Finding = gap(file: Text, Gap) | bad_file(BadFile)
+
+const heading: List<Text> = ["file", "fill needed", "gap"]
+
+// Returns what's wrong with the units' files, in the order that it's listed, and each thing once.
+pub fn survey(fleet_folder: Path, units: [Unit], year: Span) -> List<Finding> {
+  var findings = Set<Finding>(), seen_weather = Set<(Text, Int)>()
+  for unit in units {
+    findings.extend(
+      in_file(folder.load_name(unit), unit, year, () => folder.read_load(fleet_folder, unit))
+    )
+
+    // Units at one station have the same gaps in their weather, if their readings last as long.
+    if not seen_weather.add((unit.station, unit.reading_minutes)) { continue }
+    findings.extend(
+      in_file(folder.weather_name(unit), unit, year, () => folder.read_weather(fleet_folder, unit))
+    )
+  }
+
+  findings.keys().sorted_by(finding => finding.place())
+}
+
+fn in_file(name: Str, unit: Unit, year: Span, read: fn() -> Series fails BadFile) -> List<Finding> {
+  series = read() catch e { return [:bad_file(e)] }
+  gaps.find(series, unit.reading_minutes, year).map(gap => Finding.gap(name, gap))
+}
+
+// Rows go by file, then by start, then by the fill that's needed. A bad file has just one.
+fn Finding.place(self) -> (Str, Int, Int) {
+  match self {
+    :gap(file, gap) => (file, gap.span.from, gap.fill_needed else Int.max_value())
+    :bad_file(file) => (file.name, 0, 0)
+  }
+}
+
+pub fn write(findings: [Finding]) -> Text {
+  if findings.is_empty() { return "No gaps.\n" }
+  unicode.format_table([heading] + findings.map(finding => finding.row()), [:left, :right])
+}
+
+fn Finding.row(self) -> List<Text> {
+  match self {
+    :gap(file, Gap { span, fill_needed: some(minutes) }) => [file, "{minutes}", "{span}"]
+    :gap(file, Gap { span, fill_needed: none }) => [file, "never", "{span}"]
+    :bad_file(file) => [file.name, "never", file.reason]
+  }
+}
