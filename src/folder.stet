@@ -4,6 +4,7 @@ import io
 import system { FileTime }
 import xxh
 import ./fleet { Unit }
+import ./gaps { FillLimit }
 import ./records { Series }
 import ./thermal { Model }
 
@@ -26,7 +27,7 @@ pub fn read_units(folder: Path) -> List<Unit> {
   read(folder, fleet_name, text => fleet.parse(text))
 }
 
-pub fn read_model(folder: Path, id: Str) -> Model {
+pub fn read_model(folder: Path, id: Str, fill_gaps: FillLimit?) -> Model {
   // The model is never given a code for "no reading" as a load or a temperature.
   spec usual = [-99.0, -99.9, -999.0, -9999.0]
   claim if succeeds {
@@ -37,7 +38,7 @@ pub fn read_model(folder: Path, id: Str) -> Model {
   units = read_units(folder)
   unit = units.first_where(unit => unit.id == id)
     else fail BadFile { name: fleet_name, reason: "{id} isn't listed" }
-  Model { unit, load: read_load(folder, unit), weather: read_weather(folder, unit) }
+  Model { unit, load: read_load(folder, unit), weather: read_weather(folder, unit), fill_gaps }
 }
 
 pub fn read_load(folder: Path, unit: Unit) -> Series {

@@ -1,12 +1,19 @@
-// Gaps in a file's records: unbroken runs of minutes that no reading covers.
+// Gaps in a file's records: unbroken runs of minutes that no reading covers, and the straight
+// lines that fill the short ones.
 import ./fleet { Minutes }
 import ./records { Reading, Series }
-import ./spans { Span }
+import ./spans { Minute, Span }
+
+// The longest gap that may be filled, in minutes.
+pub type FillLimit = Int where it >= 1, "must be at least 1"
 
 pub data Gap {
   span: Span,         // Just the part that's within the year.
   fill_needed: Int?,  // Its whole length, or none if it lacks a reading on one side.
 }
+
+// From the last reading before a gap to the first after it.
+pub data Line { before: Reading, after: Reading } where before.time < after.time
 
 // Returns the gaps that touch the year, earliest first.
 pub fn find(series: Series, reading_minutes: Minutes, year: Span) -> List<Gap> {
@@ -32,6 +39,37 @@ fn between(before: Reading?, after: Reading?, reading_minutes: Minutes, year: Sp
 
   if from >= to { return none }
   Gap { span: Span { from, to }, fill_needed: fill_needed(before, after, reading_minutes) }
+}
+
+// Returns the line that fills this minute, if it's in a gap that may be filled.
+pub fn line_across(
+  series: Series,
+  reading_minutes: Minutes,
+  minute: Minute,
+  limit: FillLimit?,
+) -> Line? {
+  longest = try limit
+  next = series.readings.partition_point(reading => reading.time <= spans.start_of(minute))
+  before = try series.readings.get(next - 1)
+  after = try series.readings.get(next)
+  if minute - first_minute(before) < reading_minutes { return none }
+  if (try fill_needed(before, after, reading_minutes)) > longest { return none }
+  Line { before, after }
+}
+
+// The line's value at the start of the minute.
+pub fn Line.at(self, minute: Minute) -> F64 {
+  elapsed = spans.start_of(minute) - @before.time
+  share = F64(elapsed.micros()) / F64((@after.time - @before.time).micros())
+  @before.value + (@after.value - @before.value) * share
+}
+
+// A load heats as much in either direction, so a line through 0 would make up a rest.
+pub fn Line.between_sizes(self) -> Line {
+  Line {
+    before: Reading { ..@before, value: @before.value.abs() },
+    after: Reading { ..@after, value: @after.value.abs() },
+  }
 }
 
 fn fill_needed(before: Reading?, after: Reading?, reading_minutes: Minutes) -> Int? {

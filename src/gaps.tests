@@ -1,5 +1,3 @@
-import ./spans { Minute }
-
 fn minutes(from: Minute, to: Minute) -> Span { Span { from, to } }
 
 fn taken_at(times: [Duration]) -> Series {
@@ -70,4 +68,30 @@ test "the gaps are those that a look at every minute finds" (
 ) {
   (series, year) = (scattered(thirds), minutes(min(a, b), max(a, b) + 1))
   expect find(series, reading_minutes, year) == plain_gaps(series, reading_minutes, year)
+}
+
+test "a minute is filled just if it's in a listed gap that needs no more than is asked" (
+  thirds: List<i8>,
+  reading_minutes: Few,
+  limit: Few?,
+) {
+  series = scattered(thirds)
+  gaps = plain_gaps(series, reading_minutes, minutes(-50, 50))
+  for minute in -50..50 {
+    needed = gaps.first_where(gap => gap.span.from <= minute < gap.span.to)?.fill_needed
+    is_due = needed is some(length) and limit is some(longest) and length <= longest
+    expect (line_across(series, reading_minutes, minute, limit) is not none) == is_due
+  }
+}
+
+test "a line joins the readings next to the gap, by their own times" {
+  readings = [(0s, 99.0), (30s, 1.0), (4m + 30s, -7.0), (4m + 45s, 99.0)].map(
+    ((time, value)) => Reading { time: Moment.epoch() + time, value }
+  )
+  lines = [1, 2, 3, 4, 5].map(minute => line_across(Series { readings }, 1, minute, 3))
+  expect lines.map(line => line is not none) == [false, true, true, true, false]
+
+  line = lines[1] else panic("that's filled")
+  expect [2, 3, 4].map(minute => line.at(minute)) == [-2.0, -4.0, -6.0]
+  expect [2, 3, 4].map(minute => line.between_sizes().at(minute)) == [3.25, 4.75, 6.25]
 }

@@ -7,6 +7,7 @@ import unix
 import ./batch { Simulators }
 import ./chain { Chain }
 import ./folder
+import ./gaps { FillLimit }
 import ./listing
 import ./processes { Processes }
 import ./protocol
@@ -32,10 +33,11 @@ data RunOptions {
 type TimeLimit = Duration where it > 0s, "must be above 0"
 
 data SimulateOptions {
-  unit: Text,           // the unit's id in fleet.csv
-  span: Span,           // two RFC 3339 times, of which the second is left out
-  oil_c: Celsius?,      // the top oil's temperature at the start
-  winding_c: Celsius?,  // the hottest spot's temperature at the start
+  unit: Text,             // the unit's id in fleet.csv
+  span: Span,             // two RFC 3339 times, of which the second is left out
+  oil_c: Celsius?,        // the top oil's temperature at the start
+  winding_c: Celsius?,    // the hottest spot's temperature at the start
+  fill_gaps: FillLimit?,  // fill each gap in the records that's at most this long
 } where (oil_c is none) == (winding_c is none), "--oil-c and --winding-c go together"
 
 data GapsOptions {
@@ -49,7 +51,10 @@ RunOptions is cli.Cli {
   utc_offset as "--utc-offset OFFSET", jobs as "-j --jobs N", simulator as "--simulator PROGRAM"
 }
 
-SimulateOptions is cli.Cli { unit as "--unit ID", span as "--span FROM/TO" }
+SimulateOptions is cli.Cli {
+  unit as "--unit ID", span as "--span FROM/TO", fill_gaps as "--fill-gaps MINUTES"
+}
+
 GapsOptions is cli.Cli { utc_offset as "--utc-offset OFFSET" }
 
 const exit_incomplete: u8 = 1
@@ -146,19 +151,28 @@ spec fn is_complete(chains: Map<Text, Chain>) -> Bool {
 fn simulate_piece(fleet_folder: Path, options: SimulateOptions) -> u8 {
   // It exits with 0 only after it has printed the model's result for the piece that was asked for.
   claim if result == 0 {
-    any folder.read_model(path, id) returned model {
+    any folder.read_model(path, id, _) returned model {
       path == fleet_folder
         and id == system.raw_name_bytes(options.unit).utf8_lossy()
+        and model.fill_gaps == options.fill_gaps
         and model.run(options.span, options.start()) returns run
-        and io.printed() == (protocol.write_answer(id, options.span, run) + "\n").bytes
+        and io.printed()
+          == (
+            protocol.write_answer(id, options.span, run, options.fill_gaps is not none) + "\n"
+          ).bytes
     }
   }
 
   unit = system.raw_name_bytes(options.unit).utf8_lossy()
-  model = folder.read_model(fleet_folder, unit) catch e { return complain(exit_bad_input, "{e}") }
+  model = folder.read_model(fleet_folder, unit, options.fill_gaps) catch e {
+    return complain(exit_bad_input, "{e}")
+  }
 
   run = model.run(options.span, options.start()) catch e { return complain(exit_incomplete, "{e}") }
-  print_and_exit(0, protocol.write_answer(unit, options.span, run) + "\n")
+  print_and_exit(
+    0,
+    protocol.write_answer(unit, options.span, run, options.fill_gaps is not none) + "\n",
+  )
 }
 
 fn SimulateOptions.start(self) -> Temperatures? {

@@ -784,3 +784,33 @@ test "gaps refuses what run refuses, and a list that's lost isn't a success" wit
     expect process.wait_for_exit(1m) == 3
   })
 }
+
+test "simulate fills short gaps if it's asked to, and prints how many minutes it filled"
+    with scenarios {
+  with_grid(() => {
+    write_rows("fleet", columns, [fifty_mva("T1", 60)])
+    write_load("T1", ["2026-07-01T10:00:00Z,-40", "2026-07-01T14:00:00Z,64"])
+    write_weather("north", [
+      "2026-07-01T11:00:00Z,24", "2026-07-01T13:00:00Z,30", "2026-07-01T14:00:00Z,31",
+    ])
+    span = "2026-07-01T11:30:00Z/2026-07-01T14:30:00Z"
+    command = "simulate --unit=T1 --span={span} --oil-c=70 --winding-c=88"
+    answer = `{"unit":"T1","span":"2026-07-01T11:30:00Z/2026-07-01T14:30:00Z","oil_c":87.657426,`
+      + `"winding_c":124.764882,"loss_minutes":245.149455,"filled_minutes":150}`
+    expect run_command("{command} --fill-gaps=180 grid") == CommandResult { stdout: "{answer}\n" }
+    expect run_command("{command} {each("--fill-gaps=179", "")} grid")
+      == complaint(1, "no load reading covers 2026-07-01T11:30:00Z")
+  })
+}
+
+test "--fill-gaps takes a whole number from 1" with scenarios {
+  with_grid(() => {
+    command = "simulate grid --unit T1 --span {first_hour}"
+    for value in ["0", "-1", "1.5", "60m", "1e2", "0x10", "all", ""] {
+      result = run_command("{command} --fill-gaps={value}")
+      expect result.exit_code == 2 and result.stdout == "" and result.stderr.contains("--fill-gaps")
+    }
+
+    expect run_command("{command} --fill-gaps {each(1, Int.max_value())}").exit_code == 0
+  })
+}

@@ -2,7 +2,15 @@ const hour = Span { from: 0, to: 60 }
 const run = Run { end: Temperatures { oil_c: -3.5, winding_c: 110.000001 }, loss: 60 }
 
 test "an answer reads back to the last digit" (unit: Text, span: Span, result: Run) {
-  expect read_answer(unit, span, write_answer(unit, span, result)) == result
+  unfilled = Run { ..result, filled_minutes: 0 }
+  expect read_answer(unit, span, write_answer(unit, span, unfilled)) == unfilled
+
+  answer = write_answer(unit, span, result, is_filling: true)
+  if result.filled_minutes <= span.to - span.from {
+    expect read_answer(unit, span, answer, is_filling: true) == result
+  } else {
+    expect read_answer(unit, span, answer, is_filling: true) fails :no_filled_minutes
+  }
 }
 
 test "an answer to another question is refused" {
@@ -30,4 +38,28 @@ test "an answer needs both temperatures and a loss, exact and in range" {
   )
   answer = write_answer("T1", hour, run).replace(right, wrong)
   expect read_answer("T1", hour, answer) fails :unreadable(_)
+}
+
+fn answer_with(count: Str) -> Text {
+  write_answer("T1", hour, run).replace("}", `,"filled_minutes":` + count + "}")
+}
+
+test "filled_minutes may be from 0 to the piece's length" {
+  (count, filled_minutes) = each(("0", 0), ("7.0", 7), ("60", 60))
+  expect read_answer("T1", hour, answer_with(count), is_filling: true)
+    == Run { ..run, filled_minutes }
+}
+
+test "an answer needs a valid filled_minutes only if gaps are being filled" {
+  counts = ["-1", "61", "1.5", "1e30", "99999999999999999999", "null", `"7"`, "true", "[7]"]
+  for answer in [write_answer("T1", hour, run)] + counts.map(count => answer_with(count)) {
+    expect read_answer("T1", hour, answer, is_filling: true) fails :no_filled_minutes
+    expect read_answer("T1", hour, answer) == run
+  }
+}
+
+test "an answer's other faults keep their reasons when gaps are being filled" {
+  answer = write_answer("T1", hour, run)
+  expect read_answer("T2", hour, answer, is_filling: true) fails :other_piece
+  expect read_answer("T1", hour, answer[..20], is_filling: true) fails :unreadable(_)
 }

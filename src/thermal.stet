@@ -4,6 +4,7 @@
 // within one. So the two temperatures that a run reports are all of its state, with no hidden
 // digits, and losses add up to the same total however they're grouped.
 import ./fleet { Unit }
+import ./gaps { FillLimit }
 import ./records { Series }
 import ./spans { Minute, Span }
 
@@ -16,8 +17,11 @@ pub type Celsius = Millionths where -100 <= it <= 300
 pub type Loss = Millionths where it >= 0
 
 pub data Temperatures { oil_c: Celsius, winding_c: Celsius }
-pub data Run { end: Temperatures, loss: Loss }
-pub data Model { unit: Unit, load: Series, weather: Series }
+pub data Run { end: Temperatures, loss: Loss, filled_minutes: Size = 0 }
+pub data Model { unit: Unit, load: Series, weather: Series, fill_gaps: FillLimit? = none }
+
+// What the transformer is under for one minute. `is_filled` is true if either value was filled.
+data Conditions { load_mva: F64, ambient_c: F64, is_filled: Bool }
 
 pub type Problem = no_load(Minute) | no_weather(Minute) | out_of_range(Minute) | loss_too_large
 
@@ -38,6 +42,7 @@ pub fn Model.run(self, span: Span, start: Temperatures?) -> Run {
     @unbroken(span.from, span.to, start) returns exact
       and exact.end == result.end
       and exact.loss == result.loss.units
+      and exact.filled_minutes == result.filled_minutes
   }
 
   claim if fails {
@@ -50,10 +55,15 @@ pub fn Model.run(self, span: Span, start: Temperatures?) -> Run {
     invariant @unbroken(span.from, minute, start) returns exact
       and exact.end == run.end
       and exact.loss == run.loss.units
+      and exact.filled_minutes == run.filled_minutes
 
     proof resuming_changes_nothing(self, span.from, minute + 1, span.to, start)
     next = @step(minute, run.end)
-    run = Run { end: next.end, loss: add(run.loss, next.loss) else fail Problem.loss_too_large }
+    run = Run {
+      end: next.end,
+      loss: add(run.loss, next.loss) else fail Problem.loss_too_large,
+      filled_minutes: run.filled_minutes + next.filled_minutes,
+    }
   }
 
   run
@@ -61,19 +71,23 @@ pub fn Model.run(self, span: Span, start: Temperatures?) -> Run {
 
 pub fn add(a: Loss, b: Loss) -> Loss? { Millionths.checked_add(a, b) }
 
-pub spec data ExactRun { end: Temperatures?, loss: Int }
+pub spec data ExactRun { end: Temperatures?, loss: Int, filled_minutes: Int }
 
 // What one unbroken run comes to, in millionths of a minute: each minute starts where the last one
-// ended, and their losses add up.
+// ended, and their losses and filled minutes add up.
 pub spec fn Model.unbroken(self, from: Minute, to: Minute, start: Temperatures?) -> ExactRun
     fails Problem {
   decreases to - from
   claim if succeeds { result.loss >= 0 }
 
-  if to <= from { return ExactRun { end: start, loss: 0 } }
+  if to <= from { return ExactRun { end: start, loss: 0, filled_minutes: 0 } }
   earlier = @unbroken(from, to - 1, start)
   last = @step(to - 1, earlier.end)
-  ExactRun { end: last.end, loss: earlier.loss + last.loss.units }
+  ExactRun {
+    end: last.end,
+    loss: earlier.loss + last.loss.units,
+    filled_minutes: earlier.filled_minutes + last.filled_minutes,
+  }
 }
 
 // A run can be broken at any minute and resumed from its temperatures, and nothing changes.
@@ -92,6 +106,7 @@ pub proof fn resuming_changes_nothing(
       model.unbroken(from, to, start) returns whole
         and whole.end == second.end
         and whole.loss == first.loss + second.loss
+        and whole.filled_minutes == first.filled_minutes + second.filled_minutes
     } else {
       model.unbroken(from, to, start) fails
     }
@@ -106,11 +121,27 @@ fn Model.step(self, minute: Minute, start: Temperatures?) -> Run {
   claim never panics
   claim terminates
 
+  now = @conditions(minute)
+  run = heat(@unit, now.load_mva, now.ambient_c, start) else fail Problem.out_of_range(minute)
+  Run { ..run, filled_minutes: if now.is_filled { 1 } else { 0 } }
+}
+
+fn Model.conditions(self, minute: Minute) -> Conditions {
   moment = spans.start_of(minute)
   lifetime = 1m * @unit.reading_minutes
-  load_mva = @load.at(moment, lifetime) else fail Problem.no_load(minute)
-  ambient_c = @weather.at(moment, lifetime) else fail Problem.no_weather(minute)
-  heat(@unit, load_mva, ambient_c, start) else fail Problem.out_of_range(minute)
+  load = @load.at(moment, lifetime)
+  air = @weather.at(moment, lifetime)
+  load_mva = load
+    else @line_across(@load, minute).map(line => line.between_sizes().at(minute))
+    else fail Problem.no_load(minute)
+  ambient_c = air
+    else @line_across(@weather, minute).map(line => line.at(minute))
+    else fail Problem.no_weather(minute)
+  Conditions { load_mva, ambient_c, is_filled: load is none or air is none }
+}
+
+fn Model.line_across(self, series: Series, minute: Minute) -> gaps.Line? {
+  gaps.line_across(series, @unit.reading_minutes, minute, @fill_gaps)
 }
 
 // One minute at a constant load and ambient. The oil's temperature, and the winding's rise over it,

@@ -133,3 +133,58 @@ test "under changing load and weather, the loss is that of the plain equations" 
   expected = plain_loss(hours, rated)
   expect (loss - expected).abs() <= 240.0 * 5e-7 + expected * 3e-5
 }
+
+// Hourly readings with some left out, and gaps of up to two hours filled.
+fn with_holes(loads: [F64?], airs: [F64?]) -> Model {
+  Model { unit, load: hourly_with_holes(loads), weather: hourly_with_holes(airs), fill_gaps: 120 }
+}
+
+fn hourly_with_holes(values: [F64?]) -> Series {
+  all = hourly(values.map(value => value else 1e9))
+  Series { readings: all.readings.filter(reading => reading.value != 1e9) }
+}
+
+test "a load that turns around in a gap keeps its size" {
+  sign = each(1.0, -1.0)
+  model = with_holes([40.0 * sign, none, none, -40.0 * sign], [30.0, 30.0, 30.0, 30.0])
+  expect model.run(minutes(0, 240), none) == Run { end: rated, loss: 240, filled_minutes: 120 }
+}
+
+test "the air keeps its sign in a gap, and a covered minute keeps its reading" {
+  model = with_holes([40.0, 20.0, 10.0], [-8.0, none, 8.0])
+  expect [59, 60, 90, 120].map(minute => model.conditions(minute)) == [
+    Conditions { load_mva: 40.0, ambient_c: -8.0, is_filled: false },
+    Conditions { load_mva: 20.0, ambient_c: 0.0, is_filled: true },
+    Conditions { load_mva: 20.0, ambient_c: 4.0, is_filled: true },
+    Conditions { load_mva: 10.0, ambient_c: 8.0, is_filled: false },
+  ]
+}
+
+test "a minute in which both are filled counts once" {
+  model = with_holes([40.0, none, none, 40.0, 40.0], [30.0, 30.0, none, none, 30.0])
+  expect model.run(minutes(0, 300), none).filled_minutes == 180
+}
+
+test "no minute of a longer gap is filled, however short the piece" {
+  model = with_holes([40.0, none, none, 40.0], [30.0, 30.0, 30.0, 30.0])
+  minute = each(60, 120, 179)
+  too_short = Model { ..model, fill_gaps: each(119, none) }
+  expect too_short.run(minutes(minute, minute + 1), none) fails :no_load(minute)
+  expect Model { ..too_short, load: model.weather, weather: model.load }.run(
+    minutes(minute, minute + 1),
+    none,
+  ) fails :no_weather(minute)
+}
+
+test "two pieces equal one run, even if they meet in a gap" (
+  loads: [Mva; 2],
+  airs: [Air; 2],
+  cut: Cut,
+) {
+  model = with_holes([F64(loads[0]), none, none, F64(loads[1])], [F64(airs[0]), none, F64(airs[1])])
+  first = model.run(minutes(0, cut), none)
+  second = model.run(minutes(cut, 180), first.end)
+  expect model.run(minutes(0, 180), none)
+    == Run { end: second.end, loss: first.loss + second.loss, filled_minutes: 120 }
+  expect first.filled_minutes + second.filled_minutes == 120
+}
