@@ -30,6 +30,7 @@ Hours are hours of normal aging, with the winding at 110 °C, and a life is 180,
 | `--time-limit 30s` | How long a piece may run. The default is a minute |
 | `--jobs 8` | How many simulators run at once, if the system has room. The default is one for each core |
 | `--simulator PROGRAM` | Another simulator (see below) |
+| `--fill-gaps 240` | The longest gap in the records to fill, in whole minutes from 1 (see below). By default none is filled |
 
 It exits with 0 if every unit has a total, 1 if any is incomplete, 2 if it couldn't start, and 3 if the report couldn't be written. On four cores, 500 units with a load reading every 15 minutes take about 20 seconds.
 
@@ -40,7 +41,7 @@ It exits with 0 if every unit has a total, 1 if any is incomplete, 2 if it could
 | `load/ID.csv` | `time`, `load_mva` |
 | `weather/STATION.csv` | `time`, `ambient_c` |
 
-Times are RFC 3339, such as `2026-01-01T00:15:00Z`, and have to rise. A reading holds until the next one, but no longer than the unit's `reading_minutes`. A unit whose readings leave out any minute of the year is incomplete.
+Times are RFC 3339, such as `2026-01-01T00:15:00Z`, and have to rise. A reading holds until the next one, but no longer than the unit's `reading_minutes`. A unit whose readings leave out any minute of the year is incomplete, unless `--fill-gaps` fills it.
 
 The values -99, -99.9, -999 and -9999 are a recorder's codes for "no reading", however they're spelled, so -99.00 is one too. A blank value is no reading either, even with `load_codes` of `none`. A row with a code or a blank still needs a valid, rising time, and is otherwise passed over: the reading before it goes on, for no longer than `reading_minutes` from its own time. **A code that isn't listed passes for a real reading** if it's within the ranges, which are -100 to 100 °C for the air, and any load that keeps the oil and the winding within 300 °C.
 
@@ -70,9 +71,25 @@ That prints:
     load/T2.csv              never  no such file or folder
     weather/coast.csv        never  2026-12-31T00:00:00Z/2027-01-01T00:00:00Z
 
-`gap` is the part within the year, in UTC. `fill needed` is the gap's whole length in minutes, even across the year's edge, or `never` if it lacks a reading on one side. A file that's missing or has a mistake gets one row, with the reason. Rows go by file name, in byte order, then by start, then by `fill needed`, and one that several units share appears once.
+`gap` is the part within the year, in UTC. `fill needed` is the least `--fill-gaps` that fills it, or `never`. A file that's missing or has a mistake gets one row, with the reason. Rows go by file name, in byte order, then by start, then by `fill needed`, and one that several units share appears once.
 
 It takes `--utc-offset` as `run` does. With no rows it prints `No gaps.` and exits with 0, and otherwise with 1. Exit codes 2 and 3 are as for `run`.
+
+### Filling the short ones
+    out/fleet-aging run tmp/grid --year 2026 --fill-gaps 255
+
+That gives T1 a total again, and says what it rests on:
+
+    unit  hours lost  % of life  minutes filled
+    T1       470.169     0.2612             255
+    T2    incomplete
+    T3      2314.799     1.2860               0
+
+A gap is filled if it has a reading on each side, which may lie outside the year, and is no longer than asked. Its length is its whole length, even across the edge of a piece or the year. No minute of any other gap is filled, and its piece fails. Each filled minute takes the value, at its start, of the straight line from the last reading before the gap to the first after it, by their own times. For load the line joins their sizes, so from -50 to 50 it stays at 50.
+
+`minutes filled` counts the year's minutes in which the unit's load, weather or both were filled. Filling doesn't change the exit code.
+
+**A line misses any peak or outage inside a gap, so fill hours and not days.**
 
 ## Files that change during a batch
 **If a recorder is still writing to the folder, copy the folder and run the batch on the copy.**
@@ -94,6 +111,8 @@ It answers with the end temperatures and the loss:
     {"unit":"T1","span":"2026-04-01T00:00:00Z/2026-07-01T00:00:00Z","oil_c":68.077327,"winding_c":83.277167,"loss_minutes":7594.605454}
 
 A span's last time is left out of it, and the year's first piece gets no temperatures. A program that's named by `--simulator` gets the same arguments, from `simulate` on. It has to print just such an answer, with at most six decimal places, and exit with 0. Whatever it started is killed as it exits, so a script has to wait for anything that carries its output: `sim "$@" | tee log` is safe, and `exec > >(tee log)` isn't. Its pieces add up to its own unbroken run only if those two temperatures are all the state that it has.
+
+With `--fill-gaps`, every simulator also gets `--fill-gaps=MINUTES` just before the folder, and its answer needs `filled_minutes`, a whole number from 0 to the piece's length. `simulate` prints it last. Without a valid one, the piece fails with `failed: its answer has no valid filled_minutes`. The report adds up the finished pieces' counts.
 
 ## What's proved, and what's tested
 Proved of the batch, whatever its simulators report and in whatever order:

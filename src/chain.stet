@@ -197,6 +197,9 @@ pub fn Chain.total(self) -> Loss? {
   if @remaining.is_empty() { @loss } else { none }
 }
 
+// How many minutes of the finished pieces had their load, their weather or both filled.
+pub fn Chain.filled_minutes(self) -> Int { @finished.sum(done => done.run.filled_minutes) }
+
 pub proof fn next_piece_is_due(chain: Chain, piece: Piece) {
   require chain.next_piece() == piece
 

@@ -28,6 +28,7 @@ data RunOptions {
   jobs: batch.Slots?,           // how many simulators run at once (default: one for each core)
   time_limit: TimeLimit = 1m,   // how long a piece may run before it's split
   simulator: cli.Setting?,      // a program to run in place of this one's simulator
+  fill_gaps: FillLimit?,        // fill each gap in the records that's at most this long
 }
 
 type TimeLimit = Duration where it > 0s, "must be above 0"
@@ -48,7 +49,10 @@ data GapsOptions {
 Action is cli.Cli
 
 RunOptions is cli.Cli {
-  utc_offset as "--utc-offset OFFSET", jobs as "-j --jobs N", simulator as "--simulator PROGRAM"
+  utc_offset as "--utc-offset OFFSET",
+  jobs as "-j --jobs N",
+  simulator as "--simulator PROGRAM",
+  fill_gaps as "--fill-gaps MINUTES"
 }
 
 SimulateOptions is cli.Cli {
@@ -100,9 +104,10 @@ fn run_fleet(fleet_folder: Path, options: RunOptions) -> u8 {
     or exec.check_exists failed _
 
   // It exits with 0 only if every unit has a total, and the whole report was printed.
+  spec shows_filled = options.fill_gaps is not none
   claim if result == 0 {
     any batch.run returned chains {
-      is_complete(chains) and io.printed() == report.write(chains).bytes
+      is_complete(chains) and io.printed() == report.write(chains, shows_filled).bytes
     }
   }
 
@@ -112,7 +117,7 @@ fn run_fleet(fleet_folder: Path, options: RunOptions) -> u8 {
     if io.write_stdout failed _ {
       result == 3
     } else {
-      io.printed() == report.write(chains).bytes
+      io.printed() == report.write(chains, shows_filled).bytes
         and result == if is_complete(chains) { 0 } else { 1 }
     }
   }
@@ -134,13 +139,14 @@ fn run_fleet(fleet_folder: Path, options: RunOptions) -> u8 {
 
   quarters = spans.quarters(options.year, utc_offset)
   sources = Sources { folder: fleet_folder, fleet_file, units }
-  with Simulators = Processes.new(program, sources, options.time_limit) {
+  with Simulators = Processes.new(program, sources, options.time_limit, options.fill_gaps) {
     chains = batch.run(ids, quarters, options.jobs else Process.cpu_count()) catch _ {
       return complain(exit_incomplete, "the batch was interrupted")
     }
 
     has_all_totals = chains.all((_, chain) => chain.total() is not none)
-    print_and_exit(if has_all_totals { 0 } else { exit_incomplete }, report.write(chains))
+    output = report.write(chains, options.fill_gaps is not none)
+    print_and_exit(if has_all_totals { 0 } else { exit_incomplete }, output)
   }
 }
 

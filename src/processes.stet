@@ -6,6 +6,7 @@ import tasks
 import ./batch { Ended, Job, Simulators }
 import ./chain { Outcome }
 import ./folder { Snapshot }
+import ./gaps { FillLimit }
 import ./protocol
 import ./sources { Sources }
 
@@ -17,6 +18,7 @@ pub type Processes {
   program: Setting,
   sources: Sources,
   time_limit: Duration,
+  fill_gaps: FillLimit?,
   waiting: List<Job> = [],  // The system has had no room for these yet.
   running: Children<Job>,
   printed: Map<Job, Printed> = Map(),  // It has each job of `running`, until that's reported.
@@ -25,8 +27,19 @@ pub type Processes {
 
 data Printed { output: List<u8> = [], errors: List<u8> = [] }
 
-pub fn Processes.new(program: Setting, sources: Sources, time_limit: Duration) -> Processes {
-  Processes { program, sources, time_limit, running: Children<Job>.new(max_queued_bytes: 0) }
+pub fn Processes.new(
+  program: Setting,
+  sources: Sources,
+  time_limit: Duration,
+  fill_gaps: FillLimit? = none,
+) -> Processes {
+  Processes {
+    program,
+    sources,
+    time_limit,
+    fill_gaps,
+    running: Children<Job>.new(max_queued_bytes: 0),
+  }
 }
 
 pub Processes is Simulators {
@@ -112,17 +125,21 @@ fn Processes.command(self, job: Job) -> Command {
   span = "{job.piece.span}"
 
   // An option with an empty list is left out.
-  var oil = List<Text>(), winding = List<Text>()
+  var oil = List<Text>(), winding = List<Text>(), fill = List<Text>()
   if job.piece.start is some(start) { (oil, winding) = (["{start.oil_c}"], ["{start.winding_c}"]) }
+  if @fill_gaps is some(minutes) { fill = ["{minutes}"] }
 
-  "{@program} simulate --unit={any_argument(unit)} --span={any_argument(span)} --oil-c={any_argument(oil)} --winding-c={any_argument(winding)} {any_argument(@sources.folder)}"
+  "{@program} simulate --unit={any_argument(unit)} --span={any_argument(span)} --oil-c={any_argument(oil)} --winding-c={any_argument(winding)} --fill-gaps={any_argument(fill)} {any_argument(@sources.folder)}"
 }
 
 fn Processes.handle(edit self, event: children.Event<Job>) -> Ended? {
   // A job ends only when its own process has exited, and is judged by that status and its own
   // output.
   claim if event is :exited(job, exit) {
-    result == Ended { job, outcome: outcome_of(job, exit.status, (old @printed)[job]) }
+    result == Ended {
+      job,
+      outcome: outcome_of(job, exit.status, (old @printed)[job], @fill_gaps is not none),
+    }
   } else {
     result is none
   }
@@ -145,7 +162,7 @@ fn Processes.handle(edit self, event: children.Event<Job>) -> Ended? {
     :writable(_) => panic("a simulator isn't sent any input")
     :exited(job, result) => {
       printed = @printed.swap_remove(job) else panic("a job exits once")
-      return Ended { job, outcome: outcome_of(job, result.status, printed) }
+      return Ended { job, outcome: outcome_of(job, result.status, printed, @fill_gaps is not none) }
     }
   }
 
@@ -158,7 +175,7 @@ spec fn job_of(event: children.Event<Job>) -> Job {
   }
 }
 
-fn outcome_of(job: Job, status: exec.ExitStatus, printed: Printed) -> Outcome {
+fn outcome_of(job: Job, status: exec.ExitStatus, printed: Printed, is_filling: Bool) -> Outcome {
   // Whatever a process printed, it counts only if the process then exited successfully.
   claim if result is :finished(_) { status is :exited(0) }
   claim if result is :too_slow { status is :timed_out }
@@ -167,7 +184,7 @@ fn outcome_of(job: Job, status: exec.ExitStatus, printed: Printed) -> Outcome {
   spec is_flood = printed.output.size > 1024 * 1024
   claim if status is :exited(0)
       and not is_flood
-      and protocol.read_answer(job.unit, job.piece.span, printed.output) returns run {
+      and protocol.read_answer(job.unit, job.piece.span, printed.output, is_filling) returns run {
     result == :finished(run)
   } else if status is :timed_out and not is_flood {
     result is :too_slow
@@ -178,7 +195,7 @@ fn outcome_of(job: Job, status: exec.ExitStatus, printed: Printed) -> Outcome {
   if printed.output.size > max_output_bytes { return :failed("it printed too much") }
   ending: Text = match status {
     :exited(0) => {
-      run = protocol.read_answer(job.unit, job.piece.span, printed.output) catch e {
+      run = protocol.read_answer(job.unit, job.piece.span, printed.output, is_filling) catch e {
         return :failed("{e}")
       }
 

@@ -52,6 +52,16 @@ test "a simulator is told its unit, its span and any temperatures" {
   ]
 }
 
+test "a simulator is told what to fill just before the folder" {
+  Exec.register("sim", Script {})
+  start = each(none, Temperatures { oil_c: 1, winding_c: 2 })
+  with Simulators = Processes.new("sim", grid(), 1m, fill_gaps: 90) {
+    expect Simulators.start(Job { ..job, piece: Piece { span: hour, start } }) is :started
+  }
+
+  expect Exec.calls[0][if start is none { 4 } else { 6 }..] == ["--fill-gaps=90", "grid"]
+}
+
 test "a simulator is told its temperatures to the last digit" (start: Temperatures) {
   Exec.register("sim", Script {})
   _ = run_all([Job { ..job, piece: Piece { span: hour, start } }])

@@ -9,47 +9,62 @@ type Percent = Decimal(4)
 
 const normal_life_hours = 180_000  // This is the figure that IEEE C57.91 uses.
 
-const loss_heading: Row = ["unit", "hours lost", "% of life"]
-const loss_alignments: List<unicode.Align> = [:left, :right, :right]
+const loss_alignments: List<unicode.Align> = [:left, :right, :right, :right]
 const piece_heading: Row = ["unit", "piece", "what happened"]
 const no_trouble = "No piece was split or failed.\n"
 
-pub fn write(chains: Map<Text, Chain>) -> Text {
+pub fn write(chains: Map<Text, Chain>, is_filling: Bool = false) -> Text {
   // The report is the two tables, with every one of their rows, and nothing else.
-  spec loss_table = unicode.format_table([loss_heading] + loss_rows(chains), loss_alignments)
+  spec loss_table = unicode.format_table(
+    [loss_heading(is_filling)] + loss_rows(chains, is_filling),
+    loss_alignments,
+  )
   claim if piece_rows(chains).is_empty() {
     result == loss_table + "\n" + no_trouble
   } else {
     result == loss_table + "\n" + unicode.format_table([piece_heading] + piece_rows(chains), [])
   }
 
-  losses = unicode.format_table([loss_heading] + loss_rows(chains), loss_alignments)
+  losses = unicode.format_table(
+    [loss_heading(is_filling)] + loss_rows(chains, is_filling),
+    loss_alignments,
+  )
   pieces = piece_rows(chains)
   if pieces.is_empty() { return losses + "\n" + no_trouble }
   losses + "\n" + unicode.format_table([piece_heading] + pieces, [])
 }
 
-fn loss_rows(chains: Map<Text, Chain>) -> List<Row> {
-  // Each unit has one row, in the fleet's order, with its own total.
-  claim result.size == chains.size
-  claim every at, unit in chains.keys() { shows_loss(result[at], unit, chains[unit]) }
-
-  chains.map((unit, chain) => loss_row(unit, chain))
+fn loss_heading(is_filling: Bool) -> Row {
+  heading: Row = ["unit", "hours lost", "% of life"]
+  if is_filling { heading + ["minutes filled"] } else { heading }
 }
 
-fn loss_row(unit: Str, chain: Chain) -> Row {
-  claim shows_loss(result, unit, chain)
+fn loss_rows(chains: Map<Text, Chain>, is_filling: Bool) -> List<Row> {
+  // Each unit has one row, in the fleet's order, with its own total.
+  claim result.size == chains.size
+  claim every at, unit in chains.keys() { shows_loss(result[at], unit, chains[unit], is_filling) }
+
+  chains.map((unit, chain) => loss_row(unit, chain, is_filling))
+}
+
+fn loss_row(unit: Str, chain: Chain, is_filling: Bool = false) -> Row {
+  claim shows_loss(result, unit, chain, is_filling)
 
   // The row of a unit with a failed piece has no number in it.
   claim if chain.failure is not none { result.size == 2 and result[1] == "incomplete" }
 
   total = chain.total() else return [unit, "incomplete"]
-  [unit, "{hours(total)}", "{percent_of_life(total)}"]
+  row: Row = [unit, "{hours(total)}", "{percent_of_life(total)}"]
+  if is_filling { row + ["{chain.filled_minutes()}"] } else { row }
 }
 
-spec fn shows_loss(row: Row, unit: Str, chain: Chain) -> Bool {
+spec fn shows_loss(row: Row, unit: Str, chain: Chain, is_filling: Bool) -> Bool {
   if chain.total() is some(total) {
-    row == [unit, "{hours(total)}", "{percent_of_life(total)}"]
+    if is_filling {
+      row == [unit, "{hours(total)}", "{percent_of_life(total)}", "{chain.filled_minutes()}"]
+    } else {
+      row == [unit, "{hours(total)}", "{percent_of_life(total)}"]
+    }
   } else {
     row == [unit, "incomplete"]
   }
