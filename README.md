@@ -78,10 +78,10 @@ It takes `--utc-offset` as `run` does. With no rows it prints `No gaps.` and exi
 ### Filling the short ones
     out/fleet-aging run tmp/grid --year 2026 --fill-gaps 255
 
-That gives T1 a total again, and says what it rests on:
+That gives T1 a total again. The report now begins:
 
     unit  hours lost  % of life  minutes filled
-    T1       470.169     0.2612             255
+    T1       470.171     0.2612             255
     T2    incomplete
     T3      2314.799     1.2860               0
 
