@@ -1,6 +1,6 @@
 // Runs the fleet: each transformer's pieces in order, and several transformers side by side.
 import ./chain {
-  Attempt, Chain, Outcome, finished_pieces, has_failed, may_follow, next_piece_is_due,
+  Attempt, Chain, Outcome, filled_in, finished_pieces, has_failed, may_follow, next_piece_is_due,
   reported_loss, total_equals_one_run,
 }
 import ./protocol { Piece }
@@ -121,24 +121,26 @@ pub fn run(units: Set<Text>, quarters: [Span], slots: Slots) -> Map<Text, Chain>
   // A process that failed leaves its unit with no total.
   claim if succeeds { failures_are_kept(result) }
 
-  // A unit's total is the sum of the losses that were reported for it, and only its own trouble can
-  // take that away.
+  // A unit's total and its filled minutes are the sums of what was reported for it, and only its
+  // own trouble can take them away.
   claim if succeeds {
     every unit, chain in result {
       if chain.total() is some(total) {
         total.units == reported_loss(reported(unit))
+          and filled_in(chain.finished) == filled_in(finished_pieces(reported(unit)))
       } else {
         has_failed(reported(unit))
       }
     }
   }
 
-  // If those results are the model's, the total is that of one unbroken run.
+  // If those results are the model's, the total and the filled minutes are one unbroken run's.
   claim if succeeds {
     every unit, chain in result {
       every model: Model {
         if was_simulated_by(model, unit) and chain.total() is some(total) {
           model.run(chain.year, none).loss == total
+            and model.run(chain.year, none).filled_minutes == filled_in(chain.finished)
         }
       }
     }
@@ -205,6 +207,7 @@ pub fn run(units: Set<Text>, quarters: [Span], slots: Slots) -> Map<Text, Chain>
     every model: Model {
       if was_simulated_by(model, unit) and chain.total() is some(total) {
         model.run(chain.year, none).loss == total
+          and model.run(chain.year, none).filled_minutes == filled_in(chain.finished)
       }
     }
   } by {

@@ -115,6 +115,8 @@ pub spec fn reached(from: Minute, pieces: [Finished]) -> Minute {
 
 pub spec fn loss_of(pieces: [Finished]) -> Int { pieces.sum(piece => piece.run.loss.units) }
 
+pub spec fn filled_in(pieces: [Finished]) -> Int { pieces.sum(piece => piece.run.filled_minutes) }
+
 pub fn Chain.new(quarters: [Span]) -> Chain {
   require spans.is_unbroken(quarters)
 
@@ -198,7 +200,11 @@ pub fn Chain.total(self) -> Loss? {
 }
 
 // How many minutes of the finished pieces had their load, their weather or both filled.
-pub fn Chain.filled_minutes(self) -> Int { @finished.sum(done => done.run.filled_minutes) }
+pub fn Chain.filled_minutes(self) -> Int {
+  claim result == filled_in(@finished)
+
+  @finished.sum(done => done.run.filled_minutes)
+}
 
 pub proof fn next_piece_is_due(chain: Chain, piece: Piece) {
   require chain.next_piece() == piece
@@ -208,14 +214,17 @@ pub proof fn next_piece_is_due(chain: Chain, piece: Piece) {
   claim every earlier in chain.attempts { earlier.piece.span != piece.span }
 }
 
-// If each piece's result came from the model, the total is what one unbroken run of the year gives,
-// however the year was split.
+// If each piece's result came from the model, the total and the count of filled minutes are what
+// one unbroken run of the year gives, however the year was split.
 pub proof fn total_equals_one_run(chain: Chain, model: Model) {
   require every done in chain.finished {
     model.run(done.piece.span, done.piece.start) returns done.run
   }
 
-  claim if chain.total() is some(total) { model.run(chain.year, none).loss == total }
+  claim if chain.total() is some(total) {
+    model.run(chain.year, none).loss == total
+      and model.run(chain.year, none).filled_minutes == filled_in(chain.finished)
+  }
 
   if not chain.finished.is_empty() { pieces_equal_one_run(chain.year.from, chain.finished, model) }
 }
@@ -232,6 +241,7 @@ proof fn pieces_equal_one_run(from: Minute, pieces: [Finished], model: Model) {
   claim model.unbroken(from, reached(from, pieces), none) returns whole
     and whole.end == pieces[pieces.size - 1].run.end
     and whole.loss == loss_of(pieces)
+    and whole.filled_minutes == filled_in(pieces)
 
   last_span = pieces[pieces.size - 1].piece.span
   if pieces.size > 1 { pieces_equal_one_run(from, pieces[..pieces.size - 1], model) }

@@ -15,6 +15,13 @@ pub data Gap {
 // From the last reading before a gap to the first after it.
 pub data Line { before: Reading, after: Reading } where before.time < after.time
 
+// True if no reading covers the start of this minute.
+pub spec fn is_missing(series: Series, reading_minutes: Int, minute: Int) -> Bool {
+  every reading in series.readings {
+    not (0 <= minute * 60_000_000 - reading.time.micros() < reading_minutes * 60_000_000)
+  }
+}
+
 // Returns the gaps that touch the year, earliest first.
 pub fn find(series: Series, reading_minutes: Minutes, year: Span) -> List<Gap> {
   var found = List<Gap>()

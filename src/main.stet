@@ -97,6 +97,10 @@ fn run_fleet(fleet_folder: Path, options: RunOptions) -> u8 {
   // A change to fleet.csv can't slip in between reading it and noting how it was.
   claim before folder.read_units(_) { folder.snapshot(fleet_folder, "fleet.csv") called }
 
+  // The simulators fill just what was asked for, so the report has their counts if they fill
+  // anything.
+  claim before Processes.new(_, _, _, fill_gaps) { fill_gaps == options.fill_gaps }
+
   // Only a bad offset, fleet.csv or simulator keeps it from running.
   claim batch.run called
     or spans.read_utc_offset(options.utc_offset) is none

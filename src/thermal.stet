@@ -45,6 +45,11 @@ pub fn Model.run(self, span: Span, start: Temperatures?) -> Run {
       and exact.filled_minutes == result.filled_minutes
   }
 
+  // It counts each minute in which a file had no reading, once, and no other minute.
+  claim if succeeds {
+    result.filled_minutes == range_list(span.from, span.to).count(minute => @lacks_reading(minute))
+  }
+
   claim if fails {
     if @unbroken(span.from, span.to, start) returns exact { exact.loss > Int.max_value() }
   }
@@ -57,6 +62,9 @@ pub fn Model.run(self, span: Span, start: Temperatures?) -> Run {
       and exact.loss == run.loss.units
       and exact.filled_minutes == run.filled_minutes
 
+    invariant run.filled_minutes
+      == range_list(span.from, minute).count(done => @lacks_reading(done))
+
     proof resuming_changes_nothing(self, span.from, minute + 1, span.to, start)
     next = @step(minute, run.end)
     run = Run {
@@ -67,6 +75,11 @@ pub fn Model.run(self, span: Span, start: Temperatures?) -> Run {
   }
 
   run
+}
+
+spec fn Model.lacks_reading(self, minute: Int) -> Bool {
+  gaps.is_missing(@load, @unit.reading_minutes, minute)
+    or gaps.is_missing(@weather, @unit.reading_minutes, minute)
 }
 
 pub fn add(a: Loss, b: Loss) -> Loss? { Millionths.checked_add(a, b) }
@@ -120,6 +133,9 @@ pub proof fn resuming_changes_nothing(
 fn Model.step(self, minute: Minute, start: Temperatures?) -> Run {
   claim never panics
   claim terminates
+  claim if succeeds {
+    result.filled_minutes == if @lacks_reading(minute) { 1 } else { 0 }
+  }
 
   now = @conditions(minute)
   run = heat(@unit, now.load_mva, now.ambient_c, start) else fail Problem.out_of_range(minute)
