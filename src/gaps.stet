@@ -24,21 +24,76 @@ pub spec fn is_missing(series: Series, reading_minutes: Int, minute: Int) -> Boo
 
 // Returns the gaps that touch the year, earliest first.
 pub fn find(series: Series, reading_minutes: Minutes, year: Span) -> List<Gap> {
+  // They have just the year's minutes that no reading covers, and none is listed in two parts.
+  claim every minute: Minute {
+    (any gap in result { gap.span.has(minute) })
+      == (year.has(minute) and is_missing(series, reading_minutes, minute))
+  }
+
+  claim every at in 1..result.size { result[at - 1].span.to < result[at].span.from }
+
+  // What's listed is the least limit that fills each of the gap's minutes.
+  claim every gap in result { is_filled_as_listed(gap, series, reading_minutes) }
+
   var found = List<Gap>()
   for next in 0..series.readings.size + 1 {
-    before = series.readings.get(next - 1)
-    after = series.readings.get(next)
-    if between(before, after, reading_minutes, year) is some(gap) { found.push(gap) }
+    invariant every minute: Minute {
+      (any gap in found { gap.span.has(minute) })
+        == (year.has(minute)
+          and is_missing(series, reading_minutes, minute)
+          and is_before(series, next - 1, minute))
+    }
+
+    invariant every gap in found { is_before(series, next - 1, gap.span.to - 1) }
+    invariant every at in 1..found.size { found[at - 1].span.to < found[at].span.from }
+    invariant every gap in found { is_filled_as_listed(gap, series, reading_minutes) }
+
+    if gap_before(series, next, reading_minutes, year) is some(gap) { found.push(gap) }
   }
 
   found
 }
 
-// The gap between two neighbors, if it touches the year. The first reading has none before it, and
-// the last has none after it.
-fn between(before: Reading?, after: Reading?, reading_minutes: Minutes, year: Span) -> Gap? {
+pub spec fn is_filled_as_listed(gap: Gap, series: Series, reading_minutes: Minutes) -> Bool {
+  every minute: Minute {
+    every limit: FillLimit {
+      if gap.span.has(minute) {
+        (line_across(series, reading_minutes, minute, limit) is not none)
+          == (gap.fill_needed is some(needed) and needed <= limit)
+      }
+    }
+  }
+}
+
+// True if the minute starts before the reading at this position. One past the last is after them
+// all.
+spec fn is_before(series: Series, at: Int, minute: Int) -> Bool {
+  at >= series.readings.size or (at >= 0 and minute < first_minute(series.readings[at]))
+}
+
+// The gap just before the reading at `next`, if it touches the year. One past the last reading
+// gives the gap after that.
+fn gap_before(series: Series, next: Size, reading_minutes: Minutes, year: Span) -> Gap? {
+  require next <= series.readings.size
+
+  claim every minute: Minute {
+    (result is some(gap) and gap.span.has(minute))
+      == (year.has(minute)
+        and is_missing(series, reading_minutes, minute)
+        and not is_before(series, next - 1, minute)
+        and is_before(series, next, minute))
+  }
+
+  claim if result is some(gap) {
+    not is_before(series, next - 1, gap.span.from - 1)
+      and is_before(series, next, gap.span.to - 1)
+      and is_filled_as_listed(gap, series, reading_minutes)
+  }
+
+  before = series.readings.get(next - 1)
+  after = series.readings.get(next)
   var from: Int = year.from, to: Int = year.to
-  if after is some(next) { to = min(to, first_minute(next)) }
+  if after is some(following) { to = min(to, first_minute(following)) }
   if before is some(previous) {
     if to - first_minute(previous) <= reading_minutes { return none }
     from = max(from, first_minute(previous) + reading_minutes)
@@ -55,13 +110,45 @@ pub fn line_across(
   minute: Minute,
   limit: FillLimit?,
 ) -> Line? {
+  // Only a minute that no reading covers is filled, and from the readings on either side of it.
+  claim if result is some(Line { before, after }) {
+    is_missing(series, reading_minutes, minute)
+      and before.time <= spans.start_of(minute) < after.time
+      and any at in 1..series.readings.size {
+        identical(before, series.readings[at - 1]) and identical(after, series.readings[at])
+      }
+  }
+
+  // It's filled just if it lies between two covered minutes with no more than the limit between
+  // them.
+  claim if result is not none {
+    limit is some(most) and is_in_short_gap(series, reading_minutes, minute, most)
+  }
+
+  claim if limit is some(most) and is_in_short_gap(series, reading_minutes, minute, most) {
+    result is not none
+  }
+
   longest = try limit
   next = series.readings.partition_point(reading => reading.time <= spans.start_of(minute))
   before = try series.readings.get(next - 1)
   after = try series.readings.get(next)
   if minute - first_minute(before) < reading_minutes { return none }
   if (try fill_needed(before, after, reading_minutes)) > longest { return none }
+  prove not is_missing(series, reading_minutes, first_minute(before) + reading_minutes - 1)
+  prove not is_missing(series, reading_minutes, first_minute(after))
   Line { before, after }
+}
+
+spec fn is_in_short_gap(series: Series, reading_minutes: Int, minute: Int, limit: Int) -> Bool {
+  is_missing(series, reading_minutes, minute) and any earlier: Int {
+    any later: Int {
+      earlier < minute < later
+        and later - earlier - 1 <= limit
+        and not is_missing(series, reading_minutes, earlier)
+        and not is_missing(series, reading_minutes, later)
+    }
+  }
 }
 
 // The line's value at the start of the minute.

@@ -192,6 +192,15 @@ fn SimulateOptions.start(self) -> Temperatures? {
 }
 
 fn list_gaps(fleet_folder: Path, options: GapsOptions) -> u8 {
+  claim never uses programs
+
+  // It exits with 0 only if it found nothing, and said so.
+  claim if result == 0 {
+    any listing.survey returned findings {
+      findings.is_empty() and io.printed() == "No gaps.\n".bytes
+    }
+  }
+
   utc_offset = spans.read_utc_offset(options.utc_offset) else return refuse_offset()
   units = folder.read_units(fleet_folder) catch e { return complain(exit_bad_input, "{e}") }
   quarters = spans.quarters(options.year, utc_offset)

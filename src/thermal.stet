@@ -143,6 +143,15 @@ fn Model.step(self, minute: Minute, start: Temperatures?) -> Run {
 }
 
 fn Model.conditions(self, minute: Minute) -> Conditions {
+  // A minute that a reading covers has that reading, whatever is being filled.
+  spec recorded_load = @load.at(spans.start_of(minute), 1m * @unit.reading_minutes)
+  spec recorded_air = @weather.at(spans.start_of(minute), 1m * @unit.reading_minutes)
+  claim if succeeds and recorded_load is some(value) { identical(result.load_mva, value) }
+  claim if succeeds and recorded_air is some(value) { identical(result.ambient_c, value) }
+
+  // It fails just in a gap that isn't filled.
+  claim fails == (@is_left_open(@load, minute) or @is_left_open(@weather, minute))
+
   moment = spans.start_of(minute)
   lifetime = 1m * @unit.reading_minutes
   load = @load.at(moment, lifetime)
@@ -154,6 +163,11 @@ fn Model.conditions(self, minute: Minute) -> Conditions {
     else @line_across(@weather, minute).map(line => line.at(minute))
     else fail Problem.no_weather(minute)
   Conditions { load_mva, ambient_c, is_filled: load is none or air is none }
+}
+
+spec fn Model.is_left_open(self, series: Series, minute: Minute) -> Bool {
+  gaps.is_missing(series, @unit.reading_minutes, minute)
+    and gaps.line_across(series, @unit.reading_minutes, minute, @fill_gaps) is none
 }
 
 fn Model.line_across(self, series: Series, minute: Minute) -> gaps.Line? {
