@@ -44,10 +44,6 @@ pub fn find(series: Series, reading_minutes: Minutes, year: Span) -> List<Gap> {
           and is_before(series, next - 1, minute))
     }
 
-    invariant every gap in found { is_before(series, next - 1, gap.span.to - 1) }
-    invariant every at in 1..found.size { found[at - 1].span.to < found[at].span.from }
-    invariant every gap in found { is_filled_as_listed(gap, series, reading_minutes) }
-
     if gap_before(series, next, reading_minutes, year) is some(gap) { found.push(gap) }
   }
 

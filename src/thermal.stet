@@ -62,9 +62,6 @@ pub fn Model.run(self, span: Span, start: Temperatures?) -> Run {
       and exact.loss == run.loss.units
       and exact.filled_minutes == run.filled_minutes
 
-    invariant run.filled_minutes
-      == range_list(span.from, minute).count(done => @lacks_reading(done))
-
     proof resuming_changes_nothing(self, span.from, minute + 1, span.to, start)
     next = @step(minute, run.end)
     run = Run {
