@@ -1,7 +1,7 @@
 # Notes
 
 ## Open questions about the spec
-None.
+- Should anything that comes and goes in a unit's folder during a batch fail that unit? A `.csv` that's added and removed again within one piece can reach its total unnoticed, against rule 8. Its only trace is in the folder's times, which an ignored file, such as an editor's, moves in just the same way. Since those files are to be ignored, the folder's times aren't compared, and README.md lists this with the changes that can't be noticed.
 
 ## What must always hold
 1. When a piece is split, its two halves cover its minutes exactly, with no gap or overlap.
@@ -11,11 +11,13 @@ None.
 5. A transformer with any failed piece is reported as incomplete, and is never given a partial total.
 6. Every transformer is in the report, and so is every piece that was split or failed. One transformer's trouble doesn't change another's result.
 7. A code for "no reading", or a blank, is never used as a load or a temperature, and never makes an earlier reading last longer.
-8. A unit's total comes from one version of its files, or the unit is incomplete.
+8. A unit's total comes from one version of its files, or the unit is incomplete. For a folder, that includes which files count in it, and that there's no single file.
 9. Without `--fill-gaps`, a fleet with no codes or blanks, whose files stay as they are, gets the report that it got before codes and changes were looked for.
 10. A total that rests on filled minutes says how many. Neither that count nor the total depends on how the year was split.
 11. Filling never changes a minute that a reading covers, never uses a code or a blank, and never touches a gap that's longer than asked.
 12. `gaps` and the built-in simulator agree on where each unit's gaps are, and on what it takes to fill them.
+13. However the same rows are divided among a folder's files, the totals, the minutes filled and the gaps are those that one file would give.
+14. A fleet with no folders of load or weather gets the answers that it got before folders were read.
 
 ## Other rules
 - The thermal simulator is this program's own, on the equations of IEEE C57.91, unless `--simulator` names another. In it, the air acts through the oil's time constant.
@@ -32,11 +34,16 @@ None.
 - Columns that README.md doesn't name are ignored, so a misspelled `reading_minutes` leaves it at 60, and a misspelled `load_codes` leaves the four usual codes.
 - A mistake anywhere in fleet.csv, such as a repeated id, stops the batch before it starts anything. A mistake anywhere in a load or weather file, even outside the year, fails the first piece of each unit that uses it.
 - A minute that a reading covers uses the latest reading at or before its start, with no interpolation. So a reading at 02:00:01 first covers 02:01, and a gap before it includes 02:00. A negative load heats as much as a positive one.
-- A gap is within one file. Where a gap in the load meets one in the weather, each has its own length.
+- A gap is within one unit's load or one station's weather, and may run across a folder's files. Where a gap in the load meets one in the weather, each has its own length.
+- Anything named `load/ID.csv` is the single file, even a broken link, so the folder isn't read in its place. An id or a station of `.` or `..` can't have a folder.
+- In a folder, a subfolder or a named pipe is ignored even if its name ends in `.csv`. A link counts as what it leads to. One that's broken or leads out of the fleet's folder is a mistake, so that no month is left out unnoticed.
+- A folder that can't be listed or reached is a mistake, under the folder's name.
+- If a file's name isn't UTF-8, it's read in the order of its own bytes, and shown with U+FFFD for the bad ones.
 - A cell with only spaces in it is blank. A file without its `load_mva` or `ambient_c` column has a mistake, and isn't a file of blanks.
 - With `--fill-gaps`, a `filled_minutes` that isn't a whole number is no more valid than one that's out of range. Without the option, the field is ignored.
 - The air has to be from -100 to 100 °C, and the oil and the winding from -100 to 300 °C. Anything else, unless it's a code, is taken for a bad record, and fails the piece.
 - A new mode, owner or number of hard links isn't a change to a file. Anything else that moves its times counts as one, such as `touch`, or setting the mode that it already had, since that looks just like a change that was undone. So does becoming readable or unreadable.
+- Of the changes to a unit's load or weather, the single file's is named first, then the folder's coming or going, and then its files' in reading order.
 - A link in the fleet's folder can't lead this program out of it, and the batch warns of one that tries to.
 - A simulator that prints more than 1 MiB is stopped, and its piece has failed. The report shows the last line of errors from a simulator that exited with an error or was killed.
 - A batch that's interrupted prints no report, stops its simulators, and keeps nothing for the next run.
