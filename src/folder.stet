@@ -5,7 +5,7 @@ import system { FileTime }
 import xxh
 import ./fleet { Unit }
 import ./gaps { FillLimit }
-import ./records { Series }
+import ./records { Rows, Series }
 import ./thermal { Model }
 
 // A file that's missing or wrong. `name` is its path inside the folder.
@@ -42,11 +42,15 @@ pub fn read_model(folder: Path, id: Str, fill_gaps: FillLimit?) -> Model {
 }
 
 pub fn read_load(folder: Path, unit: Unit) -> Series {
-  read(folder, load_name(unit), text => records.parse_load(text, unit.load_codes))
+  var rows = Rows.new()
+  read(folder, load_name(unit), text => rows.add_load(text))
+  rows.into_series(unit.load_codes)
 }
 
 pub fn read_weather(folder: Path, unit: Unit) -> Series {
-  read(folder, weather_name(unit), text => records.parse_weather(text))
+  var rows = Rows.new()
+  read(folder, weather_name(unit), text => rows.add_weather(text))
+  rows.into_series()
 }
 
 fn read<T: Owned, E: Shown>(folder: Path, name: Str, parse: fn(Str) -> T fails E) -> T {

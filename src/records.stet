@@ -48,27 +48,34 @@ pub OutOfOrder is Shown {
   fn text(self) -> Text { "line {@line}: the time isn't later than the one above it" }
 }
 
-pub fn parse_load(text: Str, own_codes: Codes? = none) -> Series {
-  rows = parse<LoadRow>(text, row => (row.time, row.load_mva))
-  rows.without(if own_codes is some(codes) { codes.values } else { usual_codes })
+// The rows of a load's or a station's files, which are added in turn as if they were one file.
+pub type Rows {
+  readings: List<Reading> = [],
+  latest: Moment? = none,  // The last row's time, even if its value was blank.
 }
 
-pub fn parse_weather(text: Str) -> Series {
-  rows = parse<WeatherRow>(text, row => (row.time, row.ambient_c))
-  rows.without(usual_codes)
+pub fn Rows.new() -> Rows { Rows {} }
+
+pub fn Rows.add_load(edit self, text: Str) { @add<LoadRow>(text, row => (row.time, row.load_mva)) }
+
+pub fn Rows.add_weather(edit self, text: Str) {
+  @add<WeatherRow>(text, row => (row.time, row.ambient_c))
 }
 
 // A row whose value is blank is no reading, but its time still has to be valid and rise.
-fn parse<Row: csv.Csv + Owned>(text: Str, cells_of: fn(Row) -> (Moment, F64?)) -> Series {
-  var rows = csv.named_reader(text, ','), readings = List<Reading>(), latest: Moment? = none
+fn Rows.add<Row: csv.Csv + Owned>(edit self, text: Str, cells_of: fn(Row) -> (Moment, F64?)) {
+  var rows = csv.named_reader(text, ',')
   while rows.next() {
     (time, cell) = cells_of(rows.decode<Row>(csv.RecordOptions { trim_cells: true }))
-    if latest is some(previous) and time <= previous { fail OutOfOrder { line: rows.line } }
-    latest = time
-    if cell is some(value) { readings.push(Reading { time, value }) }
+    if @latest is some(previous) and time <= previous { fail OutOfOrder { line: rows.line } }
+    @latest = time
+    if cell is some(value) { @readings.push(Reading { time, value }) }
   }
+}
 
-  Series { readings }
+pub fn Rows.into_series(take self, own_codes: Codes? = none) -> Series {
+  series = Series { readings: @readings }
+  series.without(if own_codes is some(codes) { codes.values } else { usual_codes })
 }
 
 // A row with a code is no reading. The others keep their own times, so none of them lasts longer.

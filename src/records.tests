@@ -2,6 +2,18 @@ import ./spans
 
 fn minute(number: Int) -> Moment { Moment.from_seconds(number * 60) }
 
+fn parse_load(text: Str, own_codes: Codes? = none) -> Series {
+  var rows = Rows.new()
+  rows.add_load(text)
+  rows.into_series(own_codes)
+}
+
+fn parse_weather(text: Str) -> Series {
+  var rows = Rows.new()
+  rows.add_weather(text)
+  rows.into_series()
+}
+
 test "a reading holds until the next one, or until it's too old" {
   load = parse_load("time,load_mva\n1970-01-01T00:10:00Z,5\n1970-01-01T01:20:00+01:00, -7.5\n")
   values = [9, 10, 19, 20, 79, 80].map(number => load.at(minute(number), 1h))
@@ -116,4 +128,45 @@ test "a file without its column of values has a mistake, and isn't all blank" {
   text = "time,value\n1970-01-01T00:00:00Z,5\n"
   expect parse_load(text) fails csv.RecordError { column: "load_mva", .. }
   expect parse_weather(text) fails csv.RecordError { column: "ambient_c", .. }
+}
+
+const header = "time,load_mva,ambient_c\n"
+
+fn row(time: spans.Minute, cell: Cell) -> Text {
+  "{spans.timestamp(time)},{cell.text},{cell.text}\n"
+}
+
+type FewFiles = Int where 0 <= it <= 2
+
+// Two new files in a row leave one with only a header.
+test "rows give the same readings, however they're divided among files" (
+  entries: [(Entry, FewFiles); 6],
+) {
+  var whole: Text = header, files: List<Text> = [header], now = 0
+  for (entry, new_files) in entries {
+    now += entry.wait
+    files.grow_by(new_files, header)
+    files[files.size - 1].add(row(now, entry.cell))
+    whole.add(row(now, entry.cell))
+  }
+
+  var load = Rows.new(), weather = Rows.new()
+  for text in files {
+    load.add_load(text)
+    weather.add_weather(text)
+  }
+
+  expect load.into_series() == parse_load(whole)
+  expect weather.into_series() == parse_weather(whole)
+}
+
+test "times have to rise from one file to the next, whatever the values" (
+  first: Cell,
+  second: Cell,
+  empty_files: FewFiles,
+) {
+  var rows = Rows.new()
+  rows.add_load(header + row(1, :zero) + row(10, first))
+  for _ in 0..empty_files { rows.add_load(header) }
+  expect rows.add_load(header + row(each(9, 10), second)) fails OutOfOrder { line: 2 }
 }
