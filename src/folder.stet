@@ -1,4 +1,8 @@
-// The fleet's folder, which has fleet.csv, load/UNIT.csv and weather/STATION.csv.
+// The fleet's folder, which has fleet.csv, load/UNIT.csv and weather/STATION.csv. In place of
+// either of the last two there may be a folder of files, load/UNIT or weather/STATION.
+//
+// A file's name is its path inside the fleet's folder, in bytes, since a recorder's needn't be
+// UTF-8.
 import file_details
 import io
 import system { FileTime }
@@ -8,7 +12,7 @@ import ./gaps { FillLimit }
 import ./records { Rows, Series }
 import ./thermal { Model }
 
-// A file that's missing or wrong. `name` is its path inside the folder.
+// A file that's missing or wrong. `name` is as it's shown.
 pub data BadFile { name: Text, reason: Text }
 
 pub BadFile is Shown {
@@ -17,9 +21,13 @@ pub BadFile is Shown {
 
 pub const fleet_name = "fleet.csv"
 
-pub fn load_name(unit: Unit) -> Text { "load/{unit.id}.csv" }
+// A stem is the name of the folder, and of the single file without its ".csv".
+pub fn load_stem(unit: Unit) -> Text { "load/{unit.id}" }
 
-pub fn weather_name(unit: Unit) -> Text { "weather/{unit.station}.csv" }
+pub fn weather_stem(unit: Unit) -> Text { "weather/{unit.station}" }
+
+// `name` is that of the single file or the folder that the readings came from.
+pub data Recorded { name: Text, series: Series }
 
 pub fn read_units(folder: Path) -> List<Unit> {
   claim if succeeds { fleet.has_distinct_ids(result) }
@@ -38,28 +46,77 @@ pub fn read_model(folder: Path, id: Str, fill_gaps: FillLimit?) -> Model {
   units = read_units(folder)
   unit = units.first_where(unit => unit.id == id)
     else fail BadFile { name: fleet_name, reason: "{id} isn't listed" }
-  Model { unit, load: read_load(folder, unit), weather: read_weather(folder, unit), fill_gaps }
+  load = read_load(folder, unit).series
+  Model { unit, load, weather: read_weather(folder, unit).series, fill_gaps }
 }
 
-pub fn read_load(folder: Path, unit: Unit) -> Series {
+pub fn read_load(folder: Path, unit: Unit) -> Recorded {
   var rows = Rows.new()
-  read(folder, load_name(unit), text => rows.add_load(text))
-  rows.into_series(unit.load_codes)
+  name = read_each(folder, load_stem(unit), text => rows.add_load(text))
+  Recorded { name, series: rows.into_series(unit.load_codes) }
 }
 
-pub fn read_weather(folder: Path, unit: Unit) -> Series {
+pub fn read_weather(folder: Path, unit: Unit) -> Recorded {
   var rows = Rows.new()
-  read(folder, weather_name(unit), text => rows.add_weather(text))
-  rows.into_series()
+  name = read_each(folder, weather_stem(unit), text => rows.add_weather(text))
+  Recorded { name, series: rows.into_series() }
 }
 
-fn read<T: Owned, E: Shown>(folder: Path, name: Str, parse: fn(Str) -> T fails E) -> T {
-  text = io.read_text(path_of(folder, name)) catch e { fail BadFile { name, reason: "{e.reason}" } }
-  parse(text) catch e { fail BadFile { name, reason: "{e}" } }
+// Passes on the single file, or else each of the folder's, and returns the name that they go by.
+fn read_each<E: Shown>(folder: Path, stem: Str, add: fn(Str) fails E) -> Text {
+  if not uses_subfolder(folder, stem) {
+    single = "{stem}.csv"
+    read(folder, single, add)
+    return single
+  }
+
+  for name in files_in(folder, stem) { read(folder, name, add) }
+  stem
 }
 
-fn path_of(folder: Path, name: Str) -> Path {
-  folder.inside(system.decode_file_name(name.bytes))
+// A single file or a folder that's out of reach is taken to be there, so that reading it says why.
+fn uses_subfolder(folder: Path, stem: Str) -> Bool {
+  if stem.ends_with("/.") or stem.ends_with("/..") { return false }
+
+  // A name that's invalid is too long for anything to have it, or leads around a loop of links.
+  has_single = io.exists(path_of(folder, "{stem}.csv")) catch e { e.reason is not :invalid }
+  if has_single { return false }
+  found = io.stat(path_of(folder, stem)) catch e { return e.reason is not :invalid }
+  found?.kind == :folder
+}
+
+// The names of the subfolder's files that count, in the order that they're read.
+fn files_in(folder: Path, stem: Str) -> List<List<u8>> {
+  entries = io.list_names(path_of(folder, stem)) catch e {
+    fail BadFile { name: stem, reason: "{e.reason}" }
+  }
+
+  var names = List<List<u8>>()
+  for entry in entries {
+    if entry.starts_with(".") or not entry.ends_with(".csv") { continue }
+    name = concat([stem, "/", system.raw_name_bytes(entry)])
+    if may_be_file(path_of(folder, name)) { names.push(name) }
+  }
+
+  names.sorted()
+}
+
+// A link that can't be followed may stand for a month's records, so it isn't passed over.
+fn may_be_file(path: Path) -> Bool {
+  found = (io.stat(path) catch _ { none }) else return true
+  found.kind == :file
+}
+
+fn read<T: Owned, E: Shown>(folder: Path, name: [u8], parse: fn(Str) -> T fails E) -> T {
+  text = io.read_text(path_of(folder, name)) catch e {
+    fail BadFile { name: name.utf8_lossy(), reason: "{e.reason}" }
+  }
+
+  parse(text) catch e { fail BadFile { name: name.utf8_lossy(), reason: "{e}" } }
+}
+
+fn path_of(folder: Path, name: [u8]) -> Path {
+  folder.inside(system.decode_file_name(name))
     else panic("a unit's names don't lead out of the folder")
 }
 

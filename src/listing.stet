@@ -1,9 +1,8 @@
 // The output of `gaps`: every gap in the fleet's files, and every file that can't be read.
 import unicode
 import ./fleet { Unit }
-import ./folder { BadFile }
+import ./folder { BadFile, Recorded }
 import ./gaps { Gap }
-import ./records { Series }
 import ./spans { Span }
 
 pub type Finding = gap(file: Text, Gap) | bad_file(BadFile)
@@ -14,26 +13,23 @@ const heading: List<Text> = ["file", "fill needed", "gap"]
 pub fn survey(fleet_folder: Path, units: [Unit], year: Span) -> List<Finding> {
   var findings = Set<Finding>(), seen_weather = Set<(Text, Int)>()
   for unit in units {
-    findings.extend(
-      in_file(folder.load_name(unit), unit, year, () => folder.read_load(fleet_folder, unit))
-    )
+    findings.extend(in_records(unit, year, () => folder.read_load(fleet_folder, unit)))
 
     // Units at one station have the same gaps in their weather, if their readings last as long.
     if not seen_weather.add((unit.station, unit.reading_minutes)) { continue }
-    findings.extend(
-      in_file(folder.weather_name(unit), unit, year, () => folder.read_weather(fleet_folder, unit))
-    )
+    findings.extend(in_records(unit, year, () => folder.read_weather(fleet_folder, unit)))
   }
 
   findings.keys().sorted_by(finding => finding.place())
 }
 
-fn in_file(name: Str, unit: Unit, year: Span, read: fn() -> Series fails BadFile) -> List<Finding> {
-  series = read() catch e { return [:bad_file(e)] }
+fn in_records(unit: Unit, year: Span, read: fn() -> Recorded fails BadFile) -> List<Finding> {
+  Recorded { name, series } = read() catch e { return [:bad_file(e)] }
   gaps.find(series, unit.reading_minutes, year).map(gap => Finding.gap(name, gap))
 }
 
-// Rows go by file, then by start, then by the fill that's needed. A bad file has just one.
+// Rows go by the name that's shown, then by start, then by the fill that's needed. A bad file has
+// just one.
 fn Finding.place(self) -> (Str, Int, Int) {
   match self {
     :gap(file, gap) => (file, gap.span.from, gap.fill_needed else Int.max_value())

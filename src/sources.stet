@@ -10,13 +10,13 @@ pub fn Sources.snapshots(self, id: Str) -> List<Snapshot> {
   claim result.size == 3 and result[0] == @fleet_file
   claim any unit in @units {
     unit.id == id
-      and result[1].name == folder.load_name(unit)
-      and result[2].name == folder.weather_name(unit)
+      and result[1].name == folder.load_stem(unit) + ".csv"
+      and result[2].name == folder.weather_stem(unit) + ".csv"
   }
 
   unit = @units.first_where(unit => unit.id == id) else panic("the batch runs only these units")
-  load = folder.snapshot(@folder, folder.load_name(unit))
-  weather = folder.snapshot(@folder, folder.weather_name(unit))
+  load = folder.snapshot(@folder, folder.load_stem(unit) + ".csv")
+  weather = folder.snapshot(@folder, folder.weather_stem(unit) + ".csv")
   [@fleet_file, load, weather]
 }
 
