@@ -123,7 +123,7 @@ fn path_of(folder: Path, name: [u8]) -> Path {
 // What could be seen of a file at one moment. A part is none if the file was missing or out of
 // reach, which isn't a mistake here, since another simulator may not need it.
 pub type Snapshot {
-  pub readonly name: Text,
+  pub readonly name: List<u8>,
   entry: Stamp?,  // This differs from `target` if the name is a link.
   target: Stamp?,
   checksum: u64?,  // The stamps miss a write within one tick of the disk's clock.
@@ -137,7 +137,7 @@ data Stamp {
   attributes: [Int; 4],
 }
 
-pub fn snapshot(folder: Path, name: Str) -> Snapshot {
+pub fn snapshot(folder: Path, name: [u8]) -> Snapshot {
   claim result.name == name
 
   path = path_of(folder, name)
@@ -147,6 +147,34 @@ pub fn snapshot(folder: Path, name: Str) -> Snapshot {
     target: stamp(path, follow: true),
     checksum: checksum(path),
   }
+}
+
+// All that these records rest on: the single file, even if it's missing, and then any folder that
+// stands in for it, with the files that count there.
+pub fn snapshots(folder: Path, stem: Str) -> List<Snapshot> {
+  claim any snapshot returned single {
+    result.first() == single and single.name == "{stem}.csv".bytes
+  }
+
+  claim last uses_subfolder(_, asked) returned is_used
+    and asked == stem
+    and if is_used { files_in(folder, stem) called } else { result.size == 1 }
+  claim every files_in returned names {
+    result.size == 2 + names.size and every at, name in names { result[2 + at].name == name }
+  }
+
+  single = snapshot(folder, "{stem}.csv")
+  if not uses_subfolder(folder, stem) { return [single] }
+
+  // A folder's own times move with the files that it ignores, so it's only stamped if it's a link.
+  path = path_of(folder, stem)
+  is_link = (file_details.metadata(path, follow: false) catch _ { none })?.kind == :link
+  entry = if is_link { stamp(path, follow: false) } else { none }
+  subfolder = Snapshot { name: stem.bytes, entry, target: none, checksum: none }
+
+  // As with a file, it isn't a mistake here if the folder is out of reach.
+  names = files_in(folder, stem) catch _ { [] }
+  [single, subfolder] + names.map(name => snapshot(folder, name))
 }
 
 // True if nothing shows that the file has changed since this snapshot.

@@ -1154,3 +1154,86 @@ test "simulate reads folders too" with scenarios {
     ) == CommandResult { stdout }
   })
 }
+
+// Starts a batch in which T1 and its station have a folder each, and T2 has a single file too.
+// During the second quarter, it acts on each of the files.
+fn run_with_folders(acts: [(Act, Str)]) -> CommandResult {
+  write_rows("fleet", columns, [at_w("T1"), fifty_mva("T2")])
+  act_on(:load_1, :remove_it)
+  for stem in ["load/T1", "load/T2", "weather/w"] {
+    for name in ["02.csv", "04.csv", "notes.txt", ".02.csv", "old.csv/02.csv"] {
+      write_file("grid/{stem}/{name}", "time\n2026-01-01T00:00:00Z\n")
+    }
+  }
+
+  run_while("--simulator blind -j 2", () => {
+    scenarios.wait(100s)
+    for (act, name) in acts {
+      expect run_command("{act.name} grid/{name}", program: "meddler") == CommandResult {}
+    }
+  })
+}
+
+// The report in which T2 keeps its total, and so does T1 unless a file is blamed.
+fn report_blaming(name: Str?) -> CommandResult {
+  heading = "unit  hours lost  % of life\n"
+  t2 = "T2         4.000     0.0022\n"
+  file = name else {
+    stdout = "{heading}{t2.replace("T2", "T1")}{t2}\nNo piece was split or failed.\n"
+    return CommandResult { stdout }
+  }
+
+  stdout = """
+    {heading}T1    incomplete
+    {t2}
+    unit  piece                                      what happened
+    T1    2026-04-01T00:00:00Z/2026-07-01T00:00:00Z  failed: {file} changed during the batch
+
+    """
+  CommandResult { exit_code: 1, stdout }
+}
+
+test "a change to a file in a folder fails its unit" with scenarios {
+  (act, name) = (each(Act.all), each("load/T1/02.csv", "load/T1/04.csv", "weather/w/04.csv"))
+  with_grid(() => {
+    expect run_with_folders([(act, name)])
+      == report_blaming(if act.is_change { name } else { none })
+  })
+}
+
+test "a new file that would count fails its unit, and so does a new single file" with scenarios {
+  name = "{each("load/T1", "weather/w")}{each("/01.csv", "/03.csv", "/05.csv", ".csv")}"
+  with_grid(() => {
+    expect run_with_folders([(:overwrite, name)]) == report_blaming(name)
+  })
+}
+
+test "what's ignored may change, come or go during the batch" with scenarios {
+  act = each(Act.overwrite, :replace_it, :remove_it)
+  names = [
+    "load/T1/notes.txt", "load/T1/.02.csv", "load/T1/.03.csv", "load/T1/old.csv/02.csv",
+    "weather/w/03.CSV", "load/T2/02.csv", "load/T2/03.csv",
+  ]
+  with_grid(() => {
+    expect run_with_folders(names.map(name => (act, name))) == report_blaming(none)
+  })
+}
+
+test "where several of a unit's files changed, the first in reading order is named" with scenarios {
+  names = ["load/T1.csv", "load/T1/02.csv", "load/T1/03.csv", "load/T1/04.csv", "weather/w/01.csv"]
+  first = each(0..names.size)
+  with_grid(() => {
+    acts = names[first..].map(name => {
+      (if name.ends_with("04.csv") { Act.remove_it } else { Act.overwrite }, name)
+    })
+
+    expect run_with_folders(acts.reversed()) == report_blaming(names[first])
+  })
+}
+
+test "a unit that loses its single file doesn't go on with its folder" with scenarios {
+  with_grid(() => {
+    expect run_with_folders([(:remove_it, "load/T2.csv")]).stdout
+      .ends_with("failed: load/T2.csv changed during the batch\n")
+  })
+}

@@ -52,8 +52,9 @@ pub Processes is Simulators {
   fn wait(edit self) -> Simulators.wait {
     // An outcome is its own process's. But once that has finished, its unit's files are checked,
     // and it fails instead if one has changed.
-    claim before Sources.first_changed(_, files) {
+    claim before Sources.first_changed(_, id, files) {
       last Processes.handle returned some(handled)
+        and id == handled.job.unit
         and (old @rests_on).get(handled.job.unit) == files
     }
 
@@ -79,7 +80,7 @@ pub Processes is Simulators {
       while @running.next() is some(event) {
         var ended = @handle(event) else continue
         if ended.outcome is :finished(_)
-            and @sources.first_changed(@rests_on[ended.job.unit]) is some(name) {
+            and @sources.first_changed(ended.job.unit, @rests_on[ended.job.unit]) is some(name) {
           ended.outcome = :failed("{name} changed during the batch")
         }
 

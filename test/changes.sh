@@ -37,7 +37,7 @@ check() {
   echo 50 > grid/load/old
   echo 60 > grid/load/new
   touch -r grid/load/old grid/load/new
-  cp -p grid/load/old $FILE
+  cp -p grid/load/old grid/load/T1.csv
   eval "${3:-}"
 
   code=0
@@ -66,3 +66,29 @@ check kept 'echo 70 > grid/load/T2.csv'
 check kept : 'rm $FILE'
 check kept : 'rm $FILE; mkfifo $FILE'
 check kept : 'ln -sf ../../kept $FILE'
+
+# The same file, in a folder of its own.
+FILE=grid/load/T1/02.csv
+monthly='mkdir grid/load/T1; mv grid/load/T1.csv $FILE'
+linked='mkdir grid/load/a; mv grid/load/T1.csv grid/load/a/02.csv; ln -s a grid/load/T1'
+sed 's|T1.csv|T1/02.csv|' changed > file_changed
+sed 's|T1.csv|T1|' changed > folder_changed
+
+check file_changed 'cp -p grid/load/new $FILE' "$monthly"
+check file_changed 'mv $FILE grid/load/T1/03.csv' "$monthly"
+check file_changed 'mv $FILE away; mv away $FILE' "$monthly"
+check file_changed 'rm $FILE; mkdir $FILE' "$monthly"
+check file_changed 'mv grid/load/T1 grid/was; cp -a grid/was grid/load/T1' "$monthly"
+check file_changed 'echo 60 > grid/load/old' "$monthly; ln -sf ../old $FILE"
+check file_changed 'echo 60 > $FILE' "$linked"
+check changed 'cp grid/load/old grid/load/T1.csv' "$monthly"
+check folder_changed 'rm -r grid/load/T1' "$monthly"
+check folder_changed 'mkdir grid/load/T1' 'rm grid/load/T1.csv'
+check folder_changed 'ln -sfn b grid/load/T1; ln -sfn a grid/load/T1' "$linked"
+
+check kept 'touch grid/load/T1/.lock; rm grid/load/T1/.lock' "$monthly"
+check kept 'mkdir grid/load/T1/03.csv; mkfifo grid/load/T1/04.csv' "$monthly"
+check kept 'chmod 700 grid/load/T1' "$monthly"
+check kept 'touch grid/load/T1/notes.txt' "$linked"
+check kept 'mkdir grid/load/T1; echo 60 > $FILE'
+check kept : 'rm grid/load/T1.csv; ln -s ../.. grid/load/T1'
