@@ -64,6 +64,19 @@ pub fn read_weather(folder: Path, unit: Unit) -> Recorded {
 
 // Passes on the single file, or else each of the folder's, and returns the name that they go by.
 fn read_each<E: Shown>(folder: Path, stem: Str, add: fn(Str) fails E) -> Text {
+  // No file is left out, read twice or read out of turn.
+  claim before read(_, name, _) {
+    if last files_in returned names {
+      names.get(read.calls.size) == name
+    } else {
+      name == "{stem}.csv".bytes
+    }
+  }
+
+  claim if succeeds {
+    read.calls.size == if last files_in returned names { names.size } else { 1 }
+  }
+
   if not uses_subfolder(folder, stem) {
     single = "{stem}.csv"
     read(folder, single, add)
@@ -87,6 +100,8 @@ fn uses_subfolder(folder: Path, stem: Str) -> Bool {
 
 // The names of the subfolder's files that count, in the order that they're read.
 fn files_in(folder: Path, stem: Str) -> List<List<u8>> {
+  claim if succeeds { result.is_sorted() }
+
   entries = io.list_names(path_of(folder, stem)) catch e {
     fail BadFile { name: stem, reason: "{e.reason}" }
   }

@@ -53,6 +53,9 @@ pub type Rows {
   readings: List<Reading> = [],
   latest: Moment? = none,  // The last row's time, even if its value was blank.
 }
+  // Whichever files they came from, the readings rise.
+  claim every at in 1..@readings.size { @readings[at - 1].time < @readings[at].time }
+  claim every reading in @readings { @latest is some(time) and reading.time <= time }
 
 pub fn Rows.new() -> Rows { Rows {} }
 
@@ -64,8 +67,22 @@ pub fn Rows.add_weather(edit self, text: Str) {
 
 // A row whose value is blank is no reading, but its time still has to be valid and rise.
 fn Rows.add<Row: csv.Csv + Owned>(edit self, text: Str, cells_of: fn(Row) -> (Moment, F64?)) {
+  // A file leaves the earlier files' readings as they were, and adds only ones after all their
+  // rows.
+  spec count = (old @readings).size
+  claim @readings.size >= count and identical(@readings[..count], (old @readings)[..])
+  claim if old @latest is some(time) {
+    every reading in @readings[count..] { reading.time > time }
+  }
+
   var rows = csv.named_reader(text, ',')
   while rows.next() {
+    invariant if old @latest is some(earlier) {
+      @latest is some(now)
+        and now >= earlier
+        and every reading in @readings[count..] { reading.time > earlier }
+    }
+
     (time, cell) = cells_of(rows.decode<Row>(csv.RecordOptions { trim_cells: true }))
     if @latest is some(previous) and time <= previous { fail OutOfOrder { line: rows.line } }
     @latest = time
