@@ -38,8 +38,8 @@ It exits with 0 if every unit has a total, 1 if any is incomplete, 2 if it could
 | File | Columns |
 |-|-|
 | `fleet.csv` | A row for each unit, with the columns below |
-| `load/ID.csv` | `time`, `load_mva` |
-| `weather/STATION.csv` | `time`, `ambient_c` |
+| `load/ID.csv`, or a folder `load/ID` | `time`, `load_mva` |
+| `weather/STATION.csv`, or a folder `weather/STATION` | `time`, `ambient_c` |
 
 Times are RFC 3339, such as `2026-01-01T00:15:00Z`, and have to rise. A reading holds until the next one, but no longer than the unit's `reading_minutes`. A unit whose readings leave out any minute of the year is incomplete, unless `--fill-gaps` fills it.
 
@@ -47,7 +47,7 @@ The values -99, -99.9, -999 and -9999 are a recorder's codes for "no reading", h
 
 | Column of fleet.csv | Meaning |
 |-|-|
-| `id`, `station` | The names of its load file and its weather file |
+| `id`, `station` | The names of its load's file or folder, and its weather's |
 | `cooling` | `onan`, `onaf`, `ofaf` or `odaf`, which sets the model's exponents |
 | `rated_mva` | Its rated load |
 | `oil_rise_c` | Top oil over the air, at rated load |
@@ -57,8 +57,24 @@ The values -99, -99.9, -999 and -9999 are a recorder's codes for "no reading", h
 | `reading_minutes` | The longest that a reading lasts. Without this column it's 60 |
 | `load_codes` | Numbers with spaces between them, which replace the four codes for this unit's load, or `none` for no codes. A blank cell, or no such column, means the four. Weather always has the four |
 
+### A file a month
+If there's no `load/ID.csv` and `load/ID` is a folder, `run`, `simulate` and `gaps` take the unit's load from that folder. The same goes for `weather/STATION`. If the single file is there, the folder is ignored.
+
+    fleet.csv
+    load/T1/2026-01.csv
+    load/T1/2026-02.csv
+    load/T2.csv
+    weather/coast/2026-01.csv
+    weather/coast/2026-02.csv
+
+The files that count are directly in the folder, with names that end in `.csv` and don't begin with a dot. Everything else there is ignored. They're taken in the byte order of their names, so **name them like `2026-01.csv`, since `10.csv` comes before `2.csv`.**
+
+Each has its own header row, and they're read as if their rows were in one file. So a reading holds on into the next file, a gap can be filled across files, and times have to rise from one file to the next, even in rows with a code or a blank. A file with only a header adds nothing, and a folder with no file that counts has no readings.
+
+The first mistake in reading order is given with its own file and line, as in `load/T1/2026-02.csv: line 2: the time isn't later than the one above it`.
+
 ## Gaps in the records
-A gap is an unbroken run of minutes that no reading in a file covers, by the unit's `reading_minutes`. `gaps` lists each one that touches the year, and starts no simulator. Here it is on the fleet above, with a few hours cut out:
+A gap is an unbroken run of minutes that no reading in a single file or a folder covers, by the unit's `reading_minutes`. `gaps` lists each one that touches the year, and starts no simulator. Here it is on the fleet above, with a few hours cut out:
 
     sed -i '/^2026-03-31T2[1-3]/d; /^2026-04-01T0[01]/d' tmp/grid/load/T1.csv
     sed -i '/^2026-12-31/d' tmp/grid/weather/coast.csv
@@ -71,7 +87,7 @@ That prints:
     load/T2.csv              never  no such file or folder
     weather/coast.csv        never  2026-12-31T00:00:00Z/2027-01-01T00:00:00Z
 
-`gap` is the part within the year, in UTC. `fill needed` is the least `--fill-gaps` that fills it, or `never`. A file that's missing or has a mistake gets one row, with the reason. Rows go by file name, in byte order, then by start, then by `fill needed`, and one that several units share appears once.
+`gap` is the part within the year, in UTC. `fill needed` is the least `--fill-gaps` that fills it, or `never`. A file that's missing or has a mistake gets one row, with the reason. A folder's gaps are listed under its own name, such as `load/T1`, but one with a mistake gets just one row, under the name of the file that has it. Rows go by the name that's shown, in byte order, then by start, then by `fill needed`, and one that several units share appears once.
 
 It takes `--utc-offset` as `run` does. With no rows it prints `No gaps.` and exits with 0, and otherwise with 1. Exit codes 2 and 3 are as for `run`.
 
@@ -94,10 +110,12 @@ A gap is filled if it has a reading on each side, which may lie outside the year
 ## Files that change during a batch
 **If a recorder is still writing to the folder, copy the folder and run the batch on the copy.**
 
-A unit rests on three files: fleet.csv as the batch read it, and its load and weather files as they were just before its first piece started. If one has changed when a piece would count as finished, that piece fails instead, with `failed: load/T1.csv changed during the batch`. Where several changed, the first of fleet.csv, load and weather is named. This holds with `--simulator` too. A piece that fails for another reason keeps that reason, one that runs too long is still split, and a unit that has finished keeps its total.
+A unit rests on fleet.csv as the batch read it, and on its load and weather files as they were just before its first piece started. If one has changed when a piece would count as finished, that piece fails instead, with `failed: load/T1.csv changed during the batch`. Where several changed, the first of fleet.csv, load and weather is named. This holds with `--simulator` too. A piece that fails for another reason keeps that reason, one that runs too long is still split, and a unit that has finished keeps its total.
+
+Where a folder is read, the unit rests on every file that counts there, and on there being no single file. So a new month fails the piece too, with `failed: load/T1/2026-03.csv changed during the batch`, and so does the folder's own coming or going. Whatever is ignored may change freely.
 
 Writing to a file, adding to it, replacing, removing or creating it are all changes, even if the contents end up the same. A file that's missing throughout hasn't changed. The batch compares each file's identity, size, times and a checksum of its contents, so these changes can't be noticed:
-- One that's undone before the piece ends, and leaves no trace in the file's times. That's so if a missing file is created and removed again, if a whole folder is swapped and swapped back, or if a file is written and restored through a memory mapping or within one tick of the disk's clock.
+- One that's undone before the piece ends, and leaves no trace in the file's times. That's so if a missing file, or an extra one in a unit's folder, is created and removed again, if a whole folder is swapped and swapped back, or if a file is written and restored through a memory mapping or within one tick of the disk's clock.
 - One that's undone before the piece ends, down to the modification time, if the file has also got a new mode, owner or number of hard links.
 - One to a file that the batch can't reach, though another simulator can, such as a file behind a link that leads out of the folder. Nor are any other files of such a simulator checked.
 
@@ -134,13 +152,14 @@ Proved of what's printed:
 
 Proved of a single piece:
 - It counts as finished just if its process exited with 0 and printed an answer for that unit and span, of at most 1 MiB, and a look at its unit's files then found no change. With `--fill-gaps`, the answer also needs a count from 0 to the piece's length. The numbers are kept as they were read.
-- That look covers every file that was noted for the unit, and the first that differs is named. A piece that crashed or ran too long keeps that outcome.
+- That look finds the unit's files afresh. It finds no change just if they're the files that were noted, each as it was, and otherwise names a file from the first place where the two lists differ. A piece that crashed or ran too long keeps that outcome.
 - Once its options are read, `simulate` exits with 0 only after it has written the model's result, from the temperatures that it was given.
 - The built-in model's records have none of the unit's load codes as a load, and none of the four as weather. Dropping the codes keeps every other reading, with its own time.
+- The files that were found in a folder are read once each, in the byte order of their names, unless there's a mistake. Each leaves the earlier files' readings as they were, and adds only later ones.
 - Looking up a reading gives the latest one at or before the time that's asked for, unless that one is too old.
 
 Proved of gaps, for any readings:
-- The gaps that are found in a file have just the year's minutes that no reading covers, in order, and none is found in two parts.
+- The gaps that are found in a unit's load or weather have just the year's minutes that no reading covers, in order, and none is found in two parts.
 - A gap's `fill needed` is the least `--fill-gaps` with which the built-in model fills its minutes. With less, or if it's `never`, none of them is filled.
 - A minute is filled just if no reading covers it, and it lies between two covered minutes with no more than `--fill-gaps` minutes between them. Its line joins the records' two readings on either side, so it never uses a code.
 - Looking up a minute's load and weather gives the reading wherever one covers it, and fails just in a gap that isn't filled.
@@ -151,8 +170,9 @@ The proofs stop at the processes, the files and the text. These are only tested:
 - Starting each process with the right arguments, collecting its output, and stopping it and whatever it started.
 - That a blank is dropped from the records, that no other value but a code is, and that such a row needs a valid, rising time.
 - The values along a line that fills a gap, against values worked out by hand and a plain version in Python.
-- That `gaps` looks at each unit's two files over the whole year, and prints what it finds in order, with each row once.
-- When a unit's files are first noted, and telling a changed file from an unchanged one, on a fake disk and a real one.
+- Choosing between a single file and a folder, which of a folder's files count, and that the same rows give the same totals, filled minutes and gaps however they're divided among files.
+- That `gaps` looks at each unit's load and weather over the whole year, and prints what it finds in order, with each row once.
+- When a unit's files are first noted, which is named where one came or went, and telling a changed file from an unchanged one, on a fake disk and a real one.
 - That a piece the system has no room for runs later, with the same result. Too few open files are tried for real, and too few processes only on a fake system.
 - That the batch does end, and that it follows `--jobs` and `--time-limit`.
 - Writing temperatures, losses and filled minutes as text and reading them back with no digit lost. So it's only tested that what reaches the batch is the model's result.
