@@ -91,6 +91,7 @@ fn Rows.add<Row: csv.Csv + Owned>(edit self, text: Str, cells_of: fn(Row) -> (Mo
 }
 
 pub fn Rows.into_series(take self, own_codes: Codes? = none) -> Series {
+  // allow(slow-guard): one pass over the readings is nothing beside parsing them.
   series = Series { readings: @readings }
   series.without(if own_codes is some(codes) { codes.values } else { usual_codes })
 }
