@@ -135,13 +135,13 @@ With `--fill-gaps`, every simulator also gets `--fill-gaps=MINUTES` just before 
 ## What's proved, and what's tested
 Proved of the batch, whatever its simulators report and in whatever order:
 - A piece's two halves cover its minutes exactly, with no gap or overlap. Only a single minute can't be split.
-- Apart from the year's first, a piece starts only after its predecessor was reported finished, and with the temperatures that it reported. A piece that ran too long is followed by its own first half.
+- Apart from the year's first, a piece starts only after its predecessor was reported finished, and with the temperatures that it reported. A piece that was reported as too slow is followed by its own first half.
 - A unit never has two pieces running, no piece is started twice, and none starts after its unit has failed.
 - No more pieces run at once than the batch was told to allow, and when it ends, every one that it started has been reported.
 - It never waits while it has a free slot and a unit that hasn't begun. A piece that's waiting for the system to have room counts as started, and holds a slot.
 - A unit's total is the sum of the losses that were reported for that unit, over pieces that cover every minute of the year once. Its filled minutes are the sum of those pieces' counts.
 - If each of those results is what the built-in model gives for the same records, the total and the filled minutes equal one unbroken run's to the last digit, however the year was split.
-- When the batch ends, a unit has no total just if one of its own pieces failed, one of its single minutes ran too long, or its sum is too large to count.
+- When the batch ends, a unit has a total unless one of its own pieces failed, one of its single minutes ran too long, or its sum is too large to count. Then it has none.
 
 Proved of what's printed:
 - Once its options are read, only a bad offset, fleet.csv or simulator keeps the batch from running. It's given every unit that was read from fleet.csv, and the whole year from local midnight on 1 January.
@@ -151,30 +151,31 @@ Proved of what's printed:
 - Once its options are read, `gaps` starts no program, and exits with 0 only if it found nothing and said so.
 
 Proved of a single piece:
-- It counts as finished just if its process exited with 0 and printed an answer for that unit and span, of at most 1 MiB, and a look at its unit's files then found no change. With `--fill-gaps`, the answer also needs a count from 0 to the piece's length. The numbers are kept as they were read.
-- That look finds the unit's files afresh. It finds no change just if they're the files that were noted, each as it was, and otherwise names a file from the first place where the two lists differ. A piece that crashed or ran too long keeps that outcome.
+- It counts as finished if, and only if, its process exited with 0, printed an answer for that unit and span in at most 1 MiB, and then passed the check for changed files. With `--fill-gaps`, the answer also needs a count from 0 to the piece's length. The numbers are kept as they were read.
+- That check lists the unit's files again, and compares each with what was noted before the first piece. The piece fails if the two lists differ, or a comparison shows a change. That a changed file does show is only tested. A piece that crashed or was stopped keeps that outcome.
 - Once its options are read, `simulate` exits with 0 only after it has written the model's result, from the temperatures that it was given.
 - The built-in model's records have none of the unit's load codes as a load, and none of the four as weather. Dropping the codes keeps every other reading, with its own time.
-- The files that were found in a folder are read once each, in the byte order of their names, unless there's a mistake. Each leaves the earlier files' readings as they were, and adds only later ones.
+- The files that were found in a folder are read once each, in the byte order of their names, unless there's a mistake. Each leaves the earlier files' readings as they were, and can add only later ones.
 - Looking up a reading gives the latest one at or before the time that's asked for, unless that one is too old.
 
 Proved of gaps, for any readings:
-- The gaps that are found in a unit's load or weather have just the year's minutes that no reading covers, in order, and none is found in two parts.
+- The gaps that are found in a unit's load or weather are exactly the year's minutes that no reading covers. They're in order, and none is found in two parts.
 - A gap's `fill needed` is the least `--fill-gaps` with which the built-in model fills its minutes. With less, or if it's `never`, none of them is filled.
-- A minute is filled just if no reading covers it, and it lies between two covered minutes with no more than `--fill-gaps` minutes between them. Its line joins the records' two readings on either side, so it never uses a code.
-- Looking up a minute's load and weather gives the reading wherever one covers it, and fails just in a gap that isn't filled.
+- A minute is filled if, and only if, it's in a gap that has a reading on each side and is no longer than `--fill-gaps`. Its line joins those two readings, so it never uses a code.
+- Looking up a minute's load and weather gives the reading wherever one covers it. It fails in a gap that isn't filled, and nowhere else.
 - The built-in model counts each minute in which the load, the weather or both had no reading, once, and no other minute.
 
 The proofs stop at the processes, the files and the text. These are only tested:
+- That every row of a file becomes a reading with its own time and value, unless it's a code or a blank, and that a file with a mistake is refused. The proofs would hold even if a row were lost.
 - The model's equations, and the times at which it looks up readings, against values worked out by hand and plain versions in Stet and Python. They haven't been compared with a real transformer or another maker's simulator.
 - Starting each process with the right arguments, collecting its output, and stopping it and whatever it started.
-- That a blank is dropped from the records, that no other value but a code is, and that such a row needs a valid, rising time.
+- That a blank is dropped from the records, and that a row with a code or a blank needs a valid, rising time.
 - The values along a line that fills a gap, against values worked out by hand and a plain version in Python.
 - Choosing between a single file and a folder, which of a folder's files count, and that the same rows give the same totals, filled minutes and gaps however they're divided among files.
 - That `gaps` looks at each unit's load and weather over the whole year, and prints what it finds in order, with each row once.
-- When a unit's files are first noted, which is named where one came or went, and telling a changed file from an unchanged one, on a fake disk and a real one.
+- That a unit's files are noted just before its first piece, that a changed file is told from an unchanged one, and that the right file is named. These are tried on a fake disk and a real one.
 - That a piece the system has no room for runs later, with the same result. Too few open files are tried for real, and too few processes only on a fake system.
-- That the batch does end, and that it follows `--jobs` and `--time-limit`.
+- That the batch does end, that it follows `--jobs`, and that a piece is stopped at `--time-limit`.
 - Writing temperatures, losses and filled minutes as text and reading them back with no digit lost. So it's only tested that what reaches the batch is the model's result.
 - Reading the command line and the files, including `load_codes`, choosing a unit's files, and the dates on which the last three quarters begin.
 - Laying the report's rows out as text, and the order of the split and failed pieces.
