@@ -46,3 +46,47 @@ Each of these gave a wrong total and exit code 0. README.md or NOTES.md admits t
 - Adding, removing, renaming and relinking files during a batch, and changing ignored ones.
 - Limits of 5 to 39 open files, SIGINT, SIGTERM, SIGHUP and SIGKILL during a piece, and a full or closed output.
 - Large records, which all gave the same total however they were divided: 300 units in daily files took 32 s, and 8 units with five years of one-minute readings took 5 s. Hourly files cost about 2 s a unit.
+
+## 2027-01-07, second review, at 1730057
+Two small bugs, both seen in the built program. Each refuses good records, and neither gives a wrong total. The code hasn't changed since the review above, so its two bugs still stand, and are worse than these.
+
+The cases use that review's fleet, with its load as the single file `load/T1.csv`, which gives 8760.000 hours.
+
+### Bug 3: a file is refused if two of its ignored columns have the same name
+- **Input:** a `load/T1.csv` with a quality flag after each channel:
+
+      time,load_mva,quality,amps,quality
+      2026-01-01T00:00:00Z,50,good,418,good
+
+- **Right answer:** 8760.000 hours, `No gaps.`, and exit code 0. NOTES.md says that "columns that README.md doesn't name are ignored", and the file is read if the last column is renamed `quality2`.
+- **What it did:** T1 was incomplete, with `load/T1.csv: two columns have the same name, on line 1`. `gaps` listed the file as `never`, and both exited with 1.
+
+Weather does the same. In fleet.csv, two columns named `note` stop the whole batch, with exit code 2. Two of `time`, `load_mva` or `rated_mva` are refused too, which is right.
+
+### Bug 4: a leap second makes rising times a mistake
+- **Input:** `--year 2016`, with the weather's row at `2016-01-01T00:00:00Z`, and this load:
+
+      time,load_mva
+      2016-01-01T00:00:00Z,50
+      2016-12-31T23:59:60Z,50
+      2017-01-01T00:00:00Z,50
+
+- **Right answer:** 8784.000 hours. README.md asks for RFC 3339 times that rise, and these do, since 2016 ended with a leap second. That's the total if the last row is left out, or is a second later.
+- **What it did:** T1 was incomplete, with `load/T1.csv: line 4: the time isn't later than the one above it`.
+
+It takes a row on the leap second and another on the next, so it would only meet a recorder that logs every second.
+
+### For the owner to decide
+1. **One minute's load at the very start of the year counts for far too much.** With 90 MVA for just the first minute, and then 50, the total is 9379.129. The same minute at 00:01 gives 8760.286. At 110 MVA they're 24010.948 and 8760.441, both with exit code 0. At 125 the unit fails for passing 300 °C, where a minute later it gets 8760.589. That follows from NOTES.md's steady start, which doesn't use December's records even if they're there. Should the year warm up on them?
+2. **A simulator that's replaced during a batch isn't noticed.** Replacing the `--simulator` script during the second quarter gave 202.000 hours and exit code 0, where the old script gives 4.000 and the new one 400. Replacing fleet-aging itself is safe.
+3. **Nor is a change behind a link that leads out of the folder,** with a `--simulator` that follows it. The total mixed both versions, with exit code 0. README.md admits this. There was a warning about the link, but it tells the engineer to edit package.stet, and doesn't say that the file goes unchecked.
+4. **A ditto mark can drop a unit from the report.** Give fleet.csv a last column `note`, with `spare` for T1 and a lone `"` for T2 and T3. The report has T1 and T2, doesn't mention T3, and exits with 0. A load file loses rows in the same way. That's valid CSV, for one cell with a line break in it, so should such a cell be refused?
+5. **A backup that makes hard links and later removes them fails a unit.** `cp -al` of the fleet during one piece is fine, but deleting that copy during the next gave `failed: fleet.csv changed during the batch`. So did `chmod 444` and then `chmod 644`. NOTES.md says that a new mode or number of links isn't a change, and has no exception for one that's put back. It errs on the safe side.
+
+### What else was tried, with nothing found
+- 60 random years through `run --fill-gaps`, from the year 2 to 9998, with leap years, offsets up to 23:59, air down to -55 °C and time constants from 0.1 to 2000 minutes. Totals and filled minutes matched a separate model in Python, and were the same after 256 forced splits.
+- Tiny, huge and misspelled ratings, `reading_minutes` and `load_codes`. Decimal commas, short rows, stray quotes, CR line ends, Latin-1 and UTF-16 were refused with a reason.
+- About 35 odd simulators: exponents, repeated fields, sums that overflow, floods of output or errors, terminal escapes, and ones that stop themselves, kill their group or leave daemons. None left a process behind, or harmed another unit.
+- About 30 ways to name the fleet's folder, a fleet inside another, and swapping or repointing the whole folder during a batch.
+- Three batches at once on one folder, pausing a batch, ignored signals and a closed input. While a batch is paused, its pieces run on past the limit, much as in bug 2.
+- Size: a year of 10-second readings took 2 s, 3,000 units with a trivial simulator 11 s, and listing 2 million gaps 3 s and 700 MB. Every piece reads all of its unit's records, so splitting can't help with a limit that's shorter than that takes.
