@@ -1237,3 +1237,30 @@ test "a unit that loses its single file doesn't go on with its folder" with scen
       .ends_with("failed: load/T2.csv changed during the batch\n")
   })
 }
+
+const first_day = "2026-01-01T00:00:00Z/2026-01-02T00:00:00Z"
+
+test "a file that lacks a column is a mistake, even if it has no rows" with scenarios {
+  (name, text, column) = each(
+    ("load/T1/02.csv", "2026-07-01T00:00:00Z,60\n", "time"),
+    ("load/T1/02.csv", "time,mva\n", "load_mva"),
+    ("load/T1/02.csv", "Export failed: recorder offline\n", "time"),
+    ("weather/w/03.csv", "", "time"),
+    ("weather/w/03.csv", "time,load_mva\n", "ambient_c"),
+  )
+  with_grid(() => {
+    write_fleet([at_w("T1")])
+    write_records("load/T1/01.csv", ["2026-01-01T00:00:00Z,50"])
+    write_records("weather/w/01.csv", ["2026-01-01T00:00:00Z,30"])
+    write_file("monthly/weather/w/02.csv", "ambient_c,note,time\n")
+    write_file("monthly/{name}", text)
+    reason = "{column}: there's no column with this name"
+
+    piece = run_command("simulate --unit=T1 --span={first_day} monthly")
+    expect piece.exit_code == 2 and piece.stdout == ""
+    expect piece.stderr.starts_with("fleet-aging: {name}: {reason}")
+
+    listed = run_command("gaps monthly --year 2026")
+    expect listed.exit_code == 1 and listed.stdout.contains("{name}        never  {reason}")
+  })
+}
