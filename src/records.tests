@@ -170,3 +170,35 @@ test "times have to rise from one file to the next, whatever the values" (
   for _ in 0..empty_files { rows.add_load(header) }
   expect rows.add_load(header + row(each(9, 10), second)) fails OutOfOrder { line: 2 }
 }
+
+// What a first line may hold, with what a row would have under it.
+table Heading | text: Str              | cell: Str {
+  time        | "time"                 | "1970-01-01T00:00:00Z"
+  load        | "load_mva"             | "5"
+  air         | " ambient_c"           | "5"
+  misspelled  | "Load_MVA"             | "5"
+  unnamed     | ""                     | ""
+  a_time      | "1970-01-01T00:00:00Z" | "1970-01-01T00:00:00Z"
+  message     | "Export failed"        | "try again, later"
+}
+
+test "a file is read just if its first line names both columns, whatever follows" (
+  headings: Set<Heading>,
+  has_row: Bool,
+) {
+  var text = headings.map(heading => heading.text).join(",") + each("", "\n")
+  if has_row {
+    text.add("\n" + headings.map(heading => heading.cell).join(","))
+  }
+
+  values = each(Heading.load, :air)
+  missing = [Heading.time, values].first_where(heading => not headings.has(heading))
+  if missing is none and has_row and headings.has(:message) { return }
+
+  series = (if values is :load { parse_load(text) } else { parse_weather(text) }) catch e {
+    expect e is csv.RecordError(error) and error.column == missing?.text.trim()
+    return
+  }
+
+  expect missing is none and series.readings.size == if has_row { 1 } else { 0 }
+}
