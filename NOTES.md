@@ -18,6 +18,7 @@
 12. `gaps` and the built-in simulator agree on where each unit's gaps are, and on what it takes to fill them.
 13. However the same rows are divided among a folder's files, the totals, the minutes filled and the gaps are those that one file would give.
 14. A fleet with no folders of load or weather gets the answers that it got before folders were read.
+15. No row is lost unnoticed: it's read, or its file is refused.
 
 ## Other rules
 - The thermal simulator is this program's own, on the equations of IEEE C57.91, unless `--simulator` names another. In it, the air acts through the oil's time constant.
@@ -39,7 +40,7 @@
 - In a folder, a subfolder or a named pipe is ignored even if its name ends in `.csv`. A link counts as what it leads to. One that's broken or leads out of the fleet's folder is a mistake, so that no month is left out unnoticed.
 - A folder that can't be listed or reached is a mistake, under the folder's name.
 - If a file's name isn't UTF-8, it's read in the order of its own bytes, and shown with U+FFFD for the bad ones.
-- A cell with only spaces in it is blank. A file without its `load_mva` or `ambient_c` column has a mistake, and isn't a file of blanks.
+- A cell with only spaces in it is blank. If a header lacks several columns, the reason names the first in README.md's order.
 - With `--fill-gaps`, a `filled_minutes` that isn't a whole number is no more valid than one that's out of range. Without the option, the field is ignored.
 - The air has to be from -100 to 100 °C, and the oil and the winding from -100 to 300 °C. Anything else, unless it's a code, is taken for a bad record, and fails the piece.
 - A new mode, owner or number of hard links isn't a change to a file. Anything else that moves its times counts as one, such as `touch`, or setting the mode that it already had, since that looks just like a change that was undone. So does becoming readable or unreadable.

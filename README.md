@@ -41,6 +41,8 @@ It exits with 0 if every unit has a total, 1 if any is incomplete, 2 if it could
 | `load/ID.csv`, or a folder `load/ID` | `time`, `load_mva` |
 | `weather/STATION.csv`, or a folder `weather/STATION` | `time`, `ambient_c` |
 
+A file whose header lacks one of its columns has a mistake, even if it has no rows or is empty.
+
 Times are RFC 3339, such as `2026-01-01T00:15:00Z`, and have to rise. A reading holds until the next one, but no longer than the unit's `reading_minutes`. A unit whose readings leave out any minute of the year is incomplete, unless `--fill-gaps` fills it.
 
 The values -99, -99.9, -999 and -9999 are a recorder's codes for "no reading", however they're spelled, so -99.00 is one too. A blank value is no reading either, even with `load_codes` of `none`. A row with a code or a blank still needs a valid, rising time, and is otherwise passed over: the reading before it goes on, for no longer than `reading_minutes` from its own time. **A code that isn't listed passes for a real reading** if it's within the ranges, which are -100 to 100 °C for the air, and any load that keeps the oil and the winding within 300 °C.
@@ -69,7 +71,7 @@ If there's no `load/ID.csv` and `load/ID` is a folder, `run`, `simulate` and `ga
 
 The files that count are directly in the folder, with names that end in `.csv` and don't begin with a dot. Everything else there is ignored. They're taken in the byte order of their names, so **name them like `2026-01.csv`, since `10.csv` comes before `2.csv`.**
 
-Each has its own header row, and they're read as if their rows were in one file. So a reading holds on into the next file, a gap can be filled across files, and times have to rise from one file to the next, even in rows with a code or a blank. A file with only a header adds nothing, and a folder with no file that counts has no readings.
+Each has its own header row, and they're read as if their rows were in one file. So a reading holds on into the next file, a gap can be filled across files, and times have to rise from one file to the next, even in rows with a code or a blank. A file with only a good header adds nothing, and a folder with no file that counts has no readings.
 
 The first mistake in reading order is given with its own file and line, as in `load/T1/2026-02.csv: line 2: the time isn't later than the one above it`.
 

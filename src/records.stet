@@ -1,5 +1,6 @@
 // Recorded load and weather: readings that each hold from their own time until the next one's.
 import csv
+import ./tables
 
 pub data Reading { time: Moment, value: F64 }
 
@@ -75,19 +76,19 @@ fn Rows.add<Row: csv.Csv + Owned>(edit self, text: Str, cells_of: fn(Row) -> (Mo
     every reading in @readings[count..] { reading.time > time }
   }
 
-  var rows = csv.named_reader(text, ',')
-  while rows.next() {
+  options = csv.RecordOptions { trim_cells: true }
+  tables.each_row<Row>(text, options, row => {
     invariant if old @latest is some(earlier) {
       @latest is some(now)
         and now >= earlier
         and every reading in @readings[count..] { reading.time > earlier }
     }
 
-    (time, cell) = cells_of(rows.decode<Row>(csv.RecordOptions { trim_cells: true }))
-    if @latest is some(previous) and time <= previous { fail OutOfOrder { line: rows.line } }
+    (time, cell) = cells_of(row.decode<Row>(options))
+    if @latest is some(previous) and time <= previous { fail OutOfOrder { line: row.line } }
     @latest = time
     if cell is some(value) { @readings.push(Reading { time, value }) }
-  }
+  })
 }
 
 pub fn Rows.into_series(take self, own_codes: Codes? = none) -> Series {
