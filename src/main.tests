@@ -1264,3 +1264,40 @@ test "a file that lacks a column is a mistake, even if it has no rows" with scen
     expect listed.exit_code == 1 and listed.stdout.contains("{name}        never  {reason}")
   })
 }
+
+test "ditto marks in fleet.csv don't swallow a unit" with scenarios {
+  with_grid(() => {
+    rows = [fifty_mva("T1") + ",spare", fifty_mva("T2") + `,"`, fifty_mva("T3") + `,"`]
+    write_rows("fleet", "{columns},note", rows)
+    expect run_command("{each("run", "gaps")} grid --year 2026")
+      == complaint(2, "fleet.csv: line 3: a cell has a line break in it")
+  })
+}
+
+test "ditto marks don't swallow a reading, and other quotes are fine" with scenarios {
+  with_grid(() => {
+    write_rows("fleet", "{columns},note", [
+      fifty_mva("T1") + ",",
+      fifty_mva("T2") + `,"spare, 6"" valve"`,
+    ])
+    write_rows("load/T1", "time,load_mva,note", [
+      "2026-01-01T00:00:00Z,50,checked",
+      `2026-04-01T00:00:00Z,50,"`,
+      `2026-07-01T00:00:00Z,60,"`,
+    ])
+    write_rows("load/T2", "time,load_mva,note\r", [
+      `2026-01-01T00:00:00Z,50,"checked, twice"` + "\r",
+      `2026-07-01T00:00:00Z,"60",""""` + "\r",
+    ])
+    stdout = """
+      unit  hours lost  % of life
+      T1    incomplete
+      T2     46713.248    25.9518
+
+      unit  piece                                      what happened
+      T1    2026-01-01T00:00:00Z/2026-04-01T00:00:00Z  failed: exit code 2: fleet-aging: load/T1.csv: line 3: a cell has a line break in it
+
+      """
+    expect run_command("run grid --year 2026") == CommandResult { exit_code: 1, stdout }
+  })
+}
