@@ -1,0 +1,81 @@
+import ./fleet
+import ./records { Rows }
+import ./spans
+
+// Every kind of file that's read, with the columns that are read from it.
+table Kind | header: Str {
+  fleet    | "id,station,cooling,rated_mva,oil_rise_c,winding_rise_c,loss_ratio,oil_minutes,winding_minutes,reading_minutes,load_codes"
+  load     | "time,load_mva"
+  weather  | "time,ambient_c"
+}
+
+// The cells for those columns, in a row that's known by its number.
+fn Kind.row(self, number: spans.Minute) -> Text {
+  if self is :fleet {
+    "{number},n,onan,1,1,1,1,1,1,60,"
+  } else {
+    "{spans.timestamp(number)},{number}"
+  }
+}
+
+// The numbers of the rows that were read, or else the reason that the file was refused.
+type Result = rows(List<Text>) | refused(Text)
+
+fn Kind.read(self, text: Str) -> Result {
+  var rows = Rows.new()
+  {
+    match self {
+      :fleet => return :rows(fleet.parse(text).map(unit => unit.id))
+      :load => rows.add_load(text)
+      :weather => rows.add_weather(text)
+    }
+  } catch e {
+    return :refused("{e}")
+  }
+
+  :rows(rows.into_series().readings.map(reading => "{reading.value}"))
+}
+
+// What a person may type in a column of notes.
+table Note      | text: Str           | is_one_line: Bool {
+  blank         | ""                  | true
+  word          | "spare"             | true
+  comma         | `"checked, twice"`  | true
+  inches        | `"6"" valve"`       | true
+  quoted_ditto  | `""""`              | true
+  ditto         | `"`                 | false
+  two_lines     | "\"new\nsensor\""   | false
+  windows_lines | "\"new\r\nsensor\"" | false
+  mac_lines     | "\"new\rsensor\""   | false
+}
+
+// The first of the notes is in the header.
+test "every line after the header is read as a row, or the file is refused" (
+  notes: [Note; 4],
+  is_first_column: Bool,
+  is_spaced: Bool,
+) {
+  kind = each(Kind.all)
+  ending = each("\n", "\r\n").repeat(if is_spaced { 2 } else { 1 })
+  var text = ""
+  for at, note in notes {
+    cells: Text = if at == 0 { kind.header } else { kind.row(at) }
+    text.add(if is_first_column { "{note.text},{cells}" } else { "{cells},{note.text}" })
+    text.add(ending)
+  }
+
+  result = kind.read(text)
+  first = notes.find_where(note => not note.is_one_line) else {
+    expect result == :rows(["1", "2", "3"])
+    return
+  }
+
+  // A ditto mark with no other to close it isn't CSV at all, and has that as its reason.
+  next_quoted = notes[first + 1..].first_where(note => note.text.contains(`"`))
+  if notes[first] is :ditto and next_quoted is not some(:ditto) {
+    expect result is :refused(_)
+  } else {
+    expect result
+      == :refused("line {1 + first * ending.count("\n")}: a cell has a line break in it")
+  }
+}
