@@ -40,6 +40,8 @@
 - In a folder, a subfolder or a named pipe is ignored even if its name ends in `.csv`. A link counts as what it leads to. One that's broken or leads out of the fleet's folder is a mistake, so that no month is left out unnoticed.
 - A folder that can't be listed or reached is a mistake, under the folder's name.
 - If a file's name isn't UTF-8, it's read in the order of its own bytes, and shown with U+FFFD for the bad ones.
+- A lone CR in a quoted cell is a line break too. A row whose quotes aren't valid CSV, as when one is never closed, has that as its reason instead.
+- An empty line isn't a row. Nor is a line of nothing but commas in fleet.csv, though in a load or weather file that's a mistake.
 - A cell with only spaces in it is blank. If a header lacks several columns, the reason names the first in README.md's order.
 - With `--fill-gaps`, a `filled_minutes` that isn't a whole number is no more valid than one that's out of range. Without the option, the field is ignored.
 - The air has to be from -100 to 100 °C, and the oil and the winding from -100 to 300 °C. Anything else, unless it's a code, is taken for a bad record, and fails the piece.

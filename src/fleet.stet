@@ -1,6 +1,7 @@
 // The list of transformers and their ratings, as fleet.csv gives it.
 import csv
 import ./records { Codes }
+import ./tables
 
 // The exponents n and m of IEEE C57.91, for each kind of cooling.
 pub table Cooling | oil_exponent: F64 | winding_exponent: F64 {
@@ -56,7 +57,12 @@ pub fn parse(text: Str) -> List<Unit> {
   claim if succeeds { result.size > 0 and has_distinct_ids(result) }
 
   options = csv.RecordOptions { allow_missing: ["reading_minutes", "load_codes"], trim_cells: true }
-  units = csv.decode<Unit>(text, ',', options)
+  var units = List<Unit>()
+  tables.each_row<Unit>(text, options, row => {
+    // A spreadsheet saves a blank row as just its commas.
+    if row.row.any(cell => not cell.is_empty()) { units.push(row.decode<Unit>(options)) }
+  })
+
   if units.is_empty() { fail Problem.no_units }
 
   var ids = Set<Text>()

@@ -78,3 +78,8 @@ test "a name can't lead to another folder" {
   expect complaint("../A,n,onan,1,1,1,1,1,1\n").contains("must be a name that a file can have")
   expect complaint("A,,onan,1,1,1,1,1,1\n").contains("station")
 }
+
+test "a row of nothing but commas is passed over" {
+  expect parse("{header}\n,,,,,,,,\nA,n,onan,1,1,1,1,1,1\n,,,,,,,,").size == 1
+  expect complaint(",,,,,,,,1").contains("must be a name that a file can have")
+}

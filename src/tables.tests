@@ -79,3 +79,21 @@ test "every line after the header is read as a row, or the file is refused" (
       == :refused("line {1 + first * ending.count("\n")}: a cell has a line break in it")
   }
 }
+
+test "a line break is the reason, whatever else it does to its row" {
+  (top, row) = ("time,load_mva,a,b\n\n", Kind.load.row(1))
+  (first, second) = each((`",x`, `x,"`), (`x,"`, `",x`))
+  expect Kind.load.read("{top}{row},{first}\n{row},{second}\n")
+    == :refused("line 3: a cell has a line break in it")
+  expect Kind.load.read("\"a\nb\",c,c,time,time\n")
+    == :refused("line 1: a cell has a line break in it")
+}
+
+test "an earlier mistake comes before a line break" {
+  (row, reason) = each(
+    ("noon,1,", "time: must be a date and time, such as 2026-01-02T03:04:05Z, on line 2"),
+    (Kind.load.row(1), "a row has a different number of cells than the header, on line 2"),
+  )
+  expect Kind.load.read("time,load_mva,note\n{row}\n{Kind.load.row(2)},\"a\nb\"\n")
+    == :refused(reason)
+}
