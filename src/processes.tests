@@ -1,6 +1,10 @@
 import exec { FakeExec, FakeStreams, Script, Scripts }
+import file_details
+import io
 import net
+import sim
 import system { FakeDisk }
+import unix { FileInfo }
 import ./chain { Chain }
 import ./fleet
 import ./protocol { Piece }
@@ -25,9 +29,9 @@ fn grid() -> Sources {
   Sources { folder: "grid", fleet_file: folder.snapshot("grid", "fleet.csv"), units }
 }
 
-// Starts the jobs at once, with a minute for each, and returns them in the order that they end.
-fn run_all(jobs: [Job]) -> List<Ended> {
-  with Simulators = Processes.new("sim", grid(), 1m) {
+// Starts the jobs at once, and returns them in the order that they end.
+fn run_all(jobs: [Job], time_limit: Duration = 1m) -> List<Ended> {
+  with Simulators = Processes.new("sim", grid(), time_limit) {
     for each_job in jobs { expect Simulators.start(each_job) is :started }
     jobs.map(_ => {
       :ended(ended) = Simulators.wait() else panic("nothing interrupts it")
@@ -344,5 +348,82 @@ test "a write that leaves a file's size and times alone is still a change" {
     expect Simulators.start(job) is :started
     Fs.files["grid/load/T1.csv"] = copy "60".bytes
     expect Simulators.wait() == :ended(Ended { job, outcome: load_changed })
+  }
+}
+
+// A disk that holds up the whole program for 50 ms to look at a file or to read a chunk.
+data SlowDisk {}
+
+SlowDisk is FileInfo {
+  fn stat(self, at: system.At, follow: Bool) -> FileInfo.stat {
+    Sim.delay(50)
+    FileInfo.stat(at, follow)
+  }
+
+  forward stat_of, id_of, open_parent, read_folder, read_names, read_link_in, disk_space
+  forward get_attribute, read_attributes, check_access, has_writer_in, real_path_of, take_cause
+  forward forget_causes, are_new_files_private
+}
+
+SlowDisk is Disk {
+  fn read_at_yielding(
+    self,
+    file: system.OpenFile,
+    at: Int,
+    edit into: [u8],
+  ) -> Disk.read_at_yielding {
+    Sim.delay(50)
+    Disk.read_at_yielding(file, at, edit into)
+  }
+
+  forward open, read_at, close, copy_range, create_to_replace, draft, draft_in_turn, draft_like
+  forward free_space, is_locked, keep_open, lock, open_above, open_like, open_to_change, publish
+  forward real_path, reserve, resize, save_target, size, stat_file, sync, sync_parent, sync_yielding
+  forward truncate_and_reopen, unlink, write_at
+}
+
+// Any of these but the first takes that disk longer than a piece's limit and a second more.
+type Records = no_files | many_files | broken_links | large_file
+
+// How a simulator spends its limit of two seconds. One that chatters fills its pipe as it goes.
+table Pace     | time: Duration | error_bytes: Size | is_in_time: Bool {
+  at_once      | 0s             | 0                 | true
+  chatters     | 0s             | 300_000           | true
+  just_in_time | 1950ms         | 0                 | true
+  too_late     | 3s             | 0                 | false
+}
+
+test "a piece is stopped at its limit and not before, however busy the batch is with others" (
+  units: [(Records, Pace); 3],
+) {
+  jobs = List.filled_by(units.size, number => Job { ..job, unit: "T{number}" })
+  for number, (records, pace) in units {
+    unit = jobs[number].unit
+    match records {
+      :no_files => {}
+      :many_files => for name in 0..70 { Fs.write_file("grid/load/{unit}/{name}.csv", "") }
+      :broken_links => {
+        io.make_folders("grid/load/{unit}")
+        for name in 0..25 {
+          file_details.make_symlink("gone", "grid/load/{unit}/{name}.csv")
+        }
+      }
+      :large_file => Fs.files["grid/load/{unit}.csv"] = List.filled(5 << 20, 0)
+    }
+
+    steps: List<exec.ScriptStep> = [
+      :stderr(" ".repeat(pace.error_bytes)),
+      :sleep(pace.time),
+      :stdout(protocol.write_answer(unit, hour, result)),
+    ]
+    Exec.register("sim", Script { steps }, ["--unit={unit}"])
+  }
+
+  with FileInfo, Disk = SlowDisk {} {
+    ends = run_all(jobs, time_limit: 2s)
+    for number, (_, pace) in units {
+      outcome = if pace.is_in_time { Outcome.finished(result) } else { :too_slow }
+      expect ends.has(Ended { job: jobs[number], outcome })
+    }
   }
 }
