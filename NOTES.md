@@ -19,6 +19,7 @@
 13. However the same rows are divided among a folder's files, the totals, the minutes filled and the gaps are those that one file would give.
 14. A fleet with no folders of load or weather gets the answers that it got before folders were read.
 15. No row is lost unnoticed: it's read, or its file is refused.
+16. However busy the batch is with other units, a piece is stopped at its limit, and not before.
 
 ## Other rules
 - The thermal simulator is this program's own, on the equations of IEEE C57.91, unless `--simulator` names another. In it, the air acts through the oil's time constant.
@@ -29,7 +30,7 @@
 - A simulator's helpers are killed as it exits. An answer that's still passing through one can be lost, which fails the piece.
 - After a piece fails, the rest of that unit's year isn't run. Only a piece that ran too long is run again.
 - If the system has too few open files or processes for `--jobs`, a piece waits until another has ended, and its time limit begins when it does start. It fails if there's no room for it even with no other running.
-- The time limit is wall-clock time, and each half gets all of it. A piece that's over it is killed at once, with every process that it started, even if it has already printed its answer.
+- The time limit is wall-clock time, and each half gets all of it. A piece that's over it is killed, with every process that it started, even if it has already printed its answer.
 - If a piece has an odd number of minutes, its second half gets the extra one.
 - Units are reported in the order of fleet.csv, and a unit's pieces in the order that they ran. The report's times are in UTC, whatever `--utc-offset` is.
 - Columns that README.md doesn't name are ignored, so a misspelled `reading_minutes` leaves it at 60, and a misspelled `load_codes` leaves the four usual codes.

@@ -34,6 +34,8 @@ Hours are hours of normal aging, with the winding at 110 °C, and a life is 180,
 
 It exits with 0 if every unit has a total, 1 if any is incomplete, 2 if it couldn't start, and 3 if the report couldn't be written. On four cores, 500 units with a load reading every 15 minutes take about 20 seconds.
 
+However many jobs, units and files there are, a piece is stopped within a second of its limit, and one that ended in time counts. **The batch can only do that while it's running.** If it's paused, as by Ctrl-Z, or starved of the processor, or stuck on a disk that doesn't answer, its pieces run on and their time still passes. When it carries on, a piece that has ended counts even if it ended late, and one that's still running past its limit is stopped and split. That includes one that was only waiting for the batch to read its output.
+
 ## The fleet's folder
 | File | Columns |
 |-|-|
@@ -177,7 +179,7 @@ The proofs stop at the processes, the files and the text. These are only tested:
 - That `gaps` looks at each unit's load and weather over the whole year, and prints what it finds in order, with each row once.
 - That a unit's files are noted just before its first piece, that a changed file is told from an unchanged one, and that the right file is named. These are tried on a fake disk and a real one.
 - That a piece the system has no room for runs later, with the same result. Too few open files are tried for real, and too few processes only on a fake system.
-- That the batch does end, that it follows `--jobs`, and that a piece is stopped at `--time-limit`.
+- That the batch does end, that it follows `--jobs`, and that a piece is stopped at `--time-limit` and not before, however busy the batch is. That's tried on a slow fake disk, and for real with 500 jobs.
 - Writing temperatures, losses and filled minutes as text and reading them back with no digit lost. So it's only tested that what reaches the batch is the model's result.
 - Reading the command line and the files, including `load_codes`, choosing a unit's files, and the dates on which the last three quarters begin.
 - Laying the report's rows out as text, and the order of the split and failed pieces.

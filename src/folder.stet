@@ -3,9 +3,13 @@
 //
 // A file's name is its path inside the fleet's folder, in bytes, since a recorder's needn't be
 // UTF-8.
+//
+// The batch has to keep its pieces' time limits while it looks at any number of files, so this
+// yields before each. Reading a file yields by itself.
 import file_details
 import io
 import system { FileTime }
+import tasks
 import xxh
 import ./fleet { Unit }
 import ./gaps { FillLimit }
@@ -108,6 +112,7 @@ fn files_in(folder: Path, stem: Str) -> List<List<u8>> {
 
   var names = List<List<u8>>()
   for entry in entries {
+    _ = tasks.yield_now()
     if entry.starts_with(".") or not entry.ends_with(".csv") { continue }
     name = concat([stem, "/", system.raw_name_bytes(entry)])
     if may_be_file(path_of(folder, name)) { names.push(name) }
@@ -155,6 +160,7 @@ data Stamp {
 pub fn snapshot(folder: Path, name: [u8]) -> Snapshot {
   claim result.name == name
 
+  _ = tasks.yield_now()
   path = path_of(folder, name)
   Snapshot {
     name,
