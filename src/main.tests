@@ -1301,3 +1301,46 @@ test "ditto marks don't swallow a reading, and other quotes are fine" with scena
     expect run_command("run grid --year 2026") == CommandResult { exit_code: 1, stdout }
   })
 }
+
+test "columns that aren't read may share a name" with scenarios {
+  with_grid(() => {
+    write_rows("fleet", "note,{columns},note", ["a,{fifty_mva("T1")},b", "c,{fifty_mva("T2")},d"])
+    write_rows("weather/north", "flag,time,flag,ambient_c", ["ok,2026-01-01T00:00:00Z,ok,30"])
+    write_rows("load/T1", "time,load_mva,quality,amps,quality", [
+      "2026-01-01T00:00:00Z,50,good,418,good",
+    ])
+    write_rows("load/T2", "ambient_c,time,ambient_c,load_mva", [
+      "1,2026-01-01T00:00:00Z,2,50", "3,2026-07-01T00:00:00Z,4,60",
+    ])
+    stdout = """
+      unit  hours lost  % of life
+      T1      8760.000     4.8667
+      T2     46713.248    25.9518
+
+      No piece was split or failed.
+
+      """
+    expect run_command("run grid --year 2026") == CommandResult { stdout }
+  })
+}
+
+test "gaps lists a repeated column only if it's read, and a note of two lines" with scenarios {
+  with_grid(() => {
+    write_rows("fleet", columns, [
+      fifty_mva("T1"),
+      fifty_mva("T2"),
+      fifty_mva("T3").replace("north", "x"),
+    ])
+    write_rows("weather/x", "time,ambient_c,note", ["2026-01-01T00:00:00Z,30,\"new\nsensor\""])
+    write_rows("load/T1", "time,load_mva,load_mva", ["2026-01-01T00:00:00Z,50,50"])
+    write_rows("load/T2", "time,load_mva,quality,quality", ["2026-01-01T00:00:00Z,50,good,good"])
+    write_load("T3", ["2026-01-01T00:00:00Z,50"])
+    stdout = """
+      file           fill needed  gap
+      load/T1.csv          never  two columns have the same name, on line 1
+      weather/x.csv        never  line 2: a cell has a line break in it
+
+      """
+    expect run_command("gaps grid --year 2026") == CommandResult { exit_code: 1, stdout }
+  })
+}
