@@ -97,3 +97,39 @@ test "an earlier mistake comes before a line break" {
   expect Kind.load.read("time,load_mva,note\n{row}\n{Kind.load.row(2)},\"a\nb\"\n")
     == :refused(reason)
 }
+
+// Each is read from some kinds of file or none, and `load_codes` is optional where it's read.
+table Extra | heading: Str {
+  quality   | "quality"
+  unnamed   | ""
+  quoted    | `"a, ""b"""`
+  time      | "time"
+  load      | "load_mva"
+  air       | "ambient_c"
+  id        | "id"
+  codes     | "load_codes"
+}
+
+test "other columns change nothing, unless one repeats a column that's read" (
+  before: List<Extra>,
+  after: List<Extra>,
+) {
+  kind = each(Kind.all)
+  (top, line) = each(("", 1), ("\u{FEFF}", 1), ("\u{FEFF}\r\n\n", 3))
+  headings = before.map(extra => extra.heading) + [kind.header] + after.map(extra => extra.heading)
+  text = "{top}{headings.join(",")}\r\n{"9,".repeat(before.size)}{kind.row(1)}{",9".repeat(after.size)}\r\n"
+  if (before + after).any(extra => kind.header.split(',').has(extra.heading)) {
+    expect kind.read(text) == :refused("two columns have the same name, on line {line}")
+  } else {
+    expect kind.read(text) == :rows(["1"])
+    expect kind.read("{text}9")
+      == :refused("a row has a different number of cells than the header, on line {line + 2}")
+  }
+}
+
+test "spaces around a name don't hide a repeat, with or without rows" {
+  header = "time,load_mva, load_mva,note, note\n"
+  expect Kind.load.read("{header}{Kind.load.row(1)},2,,")
+    == :refused(" load_mva: appears twice, on line 2")
+  expect Kind.load.read(header) == :refused("two columns have the same name, on line 1")
+}
