@@ -33,7 +33,7 @@
 - The time limit is wall-clock time, and each half gets all of it. A piece that's over it is killed, with every process that it started, even if it has already printed its answer.
 - If a piece has an odd number of minutes, its second half gets the extra one.
 - Units are reported in the order of fleet.csv, and a unit's pieces in the order that they ran. The report's times are in UTC, whatever `--utc-offset` is.
-- Columns that README.md doesn't name are ignored, so a misspelled `reading_minutes` leaves it at 60, and a misspelled `load_codes` leaves the four usual codes.
+- Since other columns are ignored, a misspelled `reading_minutes` leaves it at 60, and a misspelled `load_codes` leaves the four usual codes.
 - A mistake anywhere in fleet.csv, such as a repeated id, stops the batch before it starts anything. A mistake anywhere in a load or weather file, even outside the year, fails the first piece of each unit that uses it.
 - A minute that a reading covers uses the latest reading at or before its start, with no interpolation. So a reading at 02:00:01 first covers 02:01, and a gap before it includes 02:00. A negative load heats as much as a positive one.
 - A gap is within one unit's load or one station's weather, and may run across a folder's files. Where a gap in the load meets one in the weather, each has its own length.

@@ -43,7 +43,9 @@ However many jobs, units and files there are, a piece is stopped within a second
 | `load/ID.csv`, or a folder `load/ID` | `time`, `load_mva` |
 | `weather/STATION.csv`, or a folder `weather/STATION` | `time`, `ambient_c` |
 
-A file whose header lacks one of its columns has a mistake, even if it has no rows or is empty. **A row is one line.** A cell may have quoted commas and doubled quotes, but one with a line break in it is a mistake in any column, since it can't be told from two ditto marks (`"`) that have swallowed the rows between them.
+A file whose header lacks one of its columns has a mistake, even if it has no rows or is empty. So does one that repeats a column that's read from it, even an optional one. Other columns are ignored, and may share a name.
+
+**A row is one line.** A cell may have quoted commas and doubled quotes, but one with a line break in it is a mistake in any column, since it can't be told from two ditto marks (`"`) that have swallowed the rows between them.
 
 Times are RFC 3339, such as `2026-01-01T00:15:00Z`, and have to rise. A reading holds until the next one, but no longer than the unit's `reading_minutes`. A unit whose readings leave out any minute of the year is incomplete, unless `--fill-gaps` fills it.
 

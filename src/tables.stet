@@ -9,6 +9,7 @@ pub LineBreak is Shown {
 }
 
 const line_ending = ascii_set("\r\n")
+const padding = ascii_set(" \t")
 
 // Passes on each row, once the header has been seen to have the columns of a `Row`.
 pub fn each_row<Row: csv.Csv + Owned, E>(
@@ -19,11 +20,34 @@ pub fn each_row<Row: csv.Csv + Owned, E>(
   var header = csv.reader(text, ',')
   _ = header.next()
   check_one_line(header)
-  var rows = csv.named_reader(text, ',')
+  columns = csv.column_names<Row>()
+  edited = without_unread_repeats(text, header.row, columns)
+  readable: Str = edited else text
+  var rows = csv.named_reader(readable, ',')
 
   // A reader only looks for the columns as it decodes a row, and there may be none.
-  _ = csv.decode<Row>(text[..first_row(text).1], ',', options)
-  while next_row(edit rows, text) { handle(rows) }
+  _ = csv.decode<Row>(readable[..first_row(readable).1], ',', options)
+  while next_row(edit rows, readable) { handle(rows) }
+
+  // Likewise, only a row shows it two names that differ just in the spaces around them.
+  if columns.any(column => header.row.count(name => name.trim_chars(padding) == column) > 1) {
+    fail csv.ParseError { line: header.line, kind: :duplicate_column }
+  }
+}
+
+// A reader refuses any repeated name but an empty one. So this returns the text with no name for
+// the repeats that aren't read, or none if it has no such repeat.
+fn without_unread_repeats(text: Str, names: [Text], columns: [Text]) -> Text? {
+  var seen = Set<Text>(), kept = List<Text>()
+  for name in names {
+    kept.push(if seen.add(name) or columns.has(name.trim_chars(padding)) { name } else { "" })
+  }
+
+  if kept == names { return none }
+  var header = csv.Writer.for_programs(',')
+  header.write_row(kept)
+  (start, end) = first_row(text)
+  text[..start] + header.take_text() + text[end..]
 }
 
 fn next_row(edit rows: csv.Reader, text: Str) -> Bool {
