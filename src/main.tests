@@ -1344,3 +1344,33 @@ test "gaps lists a repeated column only if it's read, and a note of two lines" w
     expect run_command("gaps grid --year 2026") == CommandResult { exit_code: 1, stdout }
   })
 }
+
+test "a leap second comes before midnight, within a file or across two" with scenarios {
+  (start, leap, midnight) = ("2015-01-01T00:00:00Z", "2015-06-30T23:59:60Z", "2015-07-01T00:00:00Z")
+  with_grid(() => {
+    write_fleet(["T1", "T2", "T3", "T4"].map(id => at_w(id)))
+    write_records("weather/w.csv", ["{start},30"])
+    write_records("load/T1.csv", [
+      "{start},50",
+      "2015-06-30T23:59:59Z,80",
+      "{leap},90",
+      "{midnight},60",
+    ])
+    write_records("load/T2/06.csv", ["{start},50", "{leap},90"])
+    write_records("load/T2/07.csv", ["{midnight},60"])
+    write_records("load/T3.csv", ["{start},50", "{leap},60"])
+    write_records("load/T4.csv", ["{start},50", "{midnight},60", "{leap},60"])
+    stdout = """
+      unit  hours lost  % of life
+      T1     46713.248    25.9518
+      T2     46713.248    25.9518
+      T3     46713.248    25.9518
+      T4    incomplete
+
+      unit  piece                                      what happened
+      T4    2015-01-01T00:00:00Z/2015-04-01T00:00:00Z  failed: exit code 2: fleet-aging: load/T4.csv: line 4: the time isn't later than the one above it
+
+      """
+    expect run_command("run monthly --year 2015") == CommandResult { exit_code: 1, stdout }
+  })
+}
