@@ -36,6 +36,7 @@
 - Since other columns are ignored, a misspelled `reading_minutes` leaves it at 60, and a misspelled `load_codes` leaves the four usual codes.
 - A mistake anywhere in fleet.csv, such as a repeated id, stops the batch before it starts anything. A mistake anywhere in a load or weather file, even outside the year, fails the first piece of each unit that uses it.
 - A minute that a reading covers uses the latest reading at or before its start, with no interpolation. So a reading at 02:00:01 first covers 02:01, and a gap before it includes 02:00. A negative load heats as much as a positive one.
+- A leap second adds no time to the year, so a reading in any part of it lasts, and anchors a filled line, from midnight. It's accepted at the end of any June or December in UTC, and nowhere else.
 - A gap is within one unit's load or one station's weather, and may run across a folder's files. Where a gap in the load meets one in the weather, each has its own length.
 - Anything named `load/ID.csv` is the single file, even a broken link, so the folder isn't read in its place. An id or a station of `.` or `..` can't have a folder.
 - In a folder, a subfolder or a named pipe is ignored even if its name ends in `.csv`. A link counts as what it leads to. One that's broken or leads out of the fleet's folder is a mistake, so that no month is left out unnoticed.

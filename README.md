@@ -47,7 +47,7 @@ A file whose header lacks one of its columns has a mistake, even if it has no ro
 
 **A row is one line.** A cell may have quoted commas and doubled quotes, but one with a line break in it is a mistake in any column, since it can't be told from two ditto marks (`"`) that have swallowed the rows between them.
 
-Times are RFC 3339, such as `2026-01-01T00:15:00Z`, and have to rise. A reading holds until the next one, but no longer than the unit's `reading_minutes`. A unit whose readings leave out any minute of the year is incomplete, unless `--fill-gaps` fills it.
+Times are RFC 3339, such as `2026-01-01T00:15:00Z`, and have to rise. A leap second comes after 23:59:59 and before midnight, so 00:00 uses the midnight reading if there is one. A reading holds until the next one, but no longer than the unit's `reading_minutes`. A unit whose readings leave out any minute of the year is incomplete, unless `--fill-gaps` fills it.
 
 The values -99, -99.9, -999 and -9999 are a recorder's codes for "no reading", however they're spelled, so -99.00 is one too. A blank value is no reading either, even with `load_codes` of `none`. A row with a code or a blank still needs a valid, rising time, and is otherwise passed over: the reading before it goes on, for no longer than `reading_minutes` from its own time. **A code that isn't listed passes for a real reading** if it's within the ranges, which are -100 to 100 °C for the air, and any load that keeps the oil and the winding within 300 °C.
 
@@ -161,7 +161,7 @@ Proved of a single piece:
 - That check lists the unit's files again, and compares each with what was noted before the first piece. The piece fails if the two lists differ, or a comparison shows a change. That a changed file does show is only tested. A piece that crashed or was stopped keeps that outcome.
 - Once its options are read, `simulate` exits with 0 only after it has written the model's result, from the temperatures that it was given.
 - The built-in model's records have none of the unit's load codes as a load, and none of the four as weather. Dropping the codes keeps every other reading, with its own time.
-- The files that were found in a folder are read once each, in the byte order of their names, unless there's a mistake. Each leaves the earlier files' readings as they were, and can add only later ones.
+- The files that were found in a folder are read once each, in the byte order of their names, unless there's a mistake. Each leaves the earlier files' readings as they were, and can add only later ones, counting midnight as later than a leap second just before it.
 - Looking up a reading gives the latest one at or before the time that's asked for, unless that one is too old.
 
 Proved of gaps, for any readings:
@@ -175,7 +175,7 @@ The proofs stop at the processes, the files and the text. These are only tested:
 - That every row of a file becomes a reading with its own time and value, unless it's a code or a blank, and that a file with a mistake is refused. The proofs would hold even if a row were lost.
 - The model's equations, and the times at which it looks up readings, against values worked out by hand and plain versions in Stet and Python. They haven't been compared with a real transformer or another maker's simulator.
 - Starting each process with the right arguments, collecting its output, and stopping it and whatever it started.
-- That a blank is dropped from the records, and that a row with a code or a blank needs a valid, rising time.
+- That a blank is dropped from the records, that every row needs a valid, rising time, even with a code or a blank, and where a leap second falls among the others.
 - The values along a line that fills a gap, against values worked out by hand and a plain version in Python.
 - Choosing between a single file and a folder, which of a folder's files count, and that the same rows give the same totals, filled minutes and gaps however they're divided among files.
 - That `gaps` looks at each unit's load and weather over the whole year, and prints what it finds in order, with each row once.

@@ -4,8 +4,9 @@ import ./tables
 
 pub data Reading { time: Moment, value: F64 }
 
+// The readings are in the order that they were taken. Any in a leap second have midnight's time.
 pub data Series { readings: List<Reading> }
-  where every at in 1..readings.size { readings[at - 1].time < readings[at].time }
+  where every at in 1..readings.size { readings[at - 1].time <= readings[at].time }
 
 type Load = F64 where it.is_finite(), "must be a number"
 
@@ -43,6 +44,34 @@ data WeatherRow { time: Moment, ambient_c: Ambient? }
 LoadRow is csv.Csv
 WeatherRow is csv.Csv
 
+// Every minute is 60 seconds long here, so a leap second takes no time, and all of it is at the
+// midnight that ends it. `early` is how long before `moment` a row really was.
+data RowTime { moment: Moment, early: Duration = 0s } where early >= 0s
+
+fn RowTime.is_after(self, other: RowTime) -> Bool {
+  @moment > other.moment or (@moment == other.moment and @early < other.early)
+}
+
+data WrittenTime { time: Text }
+
+WrittenTime is csv.Csv
+
+const cell_options = csv.RecordOptions { trim_cells: true }
+
+// A leap second is parsed as the first second of the next day, so only its text tells them apart.
+fn time_of(row: csv.Reader, parsed: Moment) -> RowTime {
+  midnight = parsed.round_down(24h)
+  if parsed - midnight < 1s and has_second_60(row.decode<WrittenTime>(cell_options).time) {
+    RowTime { moment: midnight, early: midnight + 1s - parsed }
+  } else {
+    RowTime { moment: parsed }
+  }
+}
+
+fn has_second_60(time: Str) -> Bool {
+  time.find(':') is some(after_hour) and time.slice(after_hour + 3, after_hour + 6) == ":60"
+}
+
 pub data OutOfOrder { line: Int }
 
 pub OutOfOrder is Shown {
@@ -52,11 +81,11 @@ pub OutOfOrder is Shown {
 // The rows of a load's or a station's files, which are added in turn as if they were one file.
 pub type Rows {
   readings: List<Reading> = [],
-  latest: Moment? = none,  // The last row's time, even if its value was blank.
+  latest: RowTime? = none,  // The last row's time, even if its value was blank.
 }
-  // Whichever files they came from, the readings rise.
-  claim every at in 1..@readings.size { @readings[at - 1].time < @readings[at].time }
-  claim every reading in @readings { @latest is some(time) and reading.time <= time }
+  // Whichever files they came from, the readings are in order.
+  claim every at in 1..@readings.size { @readings[at - 1].time <= @readings[at].time }
+  claim every reading in @readings { @latest is some(time) and reading.time <= time.moment }
 
 pub fn Rows.new() -> Rows { Rows {} }
 
@@ -73,22 +102,30 @@ fn Rows.add<Row: csv.Csv + Owned>(edit self, text: Str, cells_of: fn(Row) -> (Mo
   spec count = (old @readings).size
   claim @readings.size >= count and identical(@readings[..count], (old @readings)[..])
   claim if old @latest is some(time) {
-    every reading in @readings[count..] { reading.time > time }
+    every reading in @readings[count..] { may_follow(time, reading) }
   }
 
-  options = csv.RecordOptions { trim_cells: true }
-  tables.each_row<Row>(text, options, row => {
+  tables.each_row<Row>(text, cell_options, row => {
     invariant if old @latest is some(earlier) {
       @latest is some(now)
-        and now >= earlier
-        and every reading in @readings[count..] { reading.time > earlier }
+        and (now == earlier or now.is_after(earlier))
+        and every reading in @readings[count..] { may_follow(earlier, reading) }
     }
 
-    (time, cell) = cells_of(row.decode<Row>(options))
-    if @latest is some(previous) and time <= previous { fail OutOfOrder { line: row.line } }
+    (parsed, cell) = cells_of(row.decode<Row>(cell_options))
+    time = time_of(row, parsed)
+    if @latest is some(previous) and not time.is_after(previous) {
+      fail OutOfOrder { line: row.line }
+    }
+
     @latest = time
-    if cell is some(value) { @readings.push(Reading { time, value }) }
+    if cell is some(value) { @readings.push(Reading { time: time.moment, value }) }
   })
+}
+
+// Only after a row in a leap second may a reading have that row's time.
+spec fn may_follow(row: RowTime, reading: Reading) -> Bool {
+  reading.time > row.moment or (reading.time == row.moment and row.early > 0s)
 }
 
 pub fn Rows.into_series(take self, own_codes: Codes? = none) -> Series {
@@ -115,10 +152,10 @@ fn Series.without(self, codes: [F64]) -> Series {
 pub fn Series.at(self, moment: Moment, lifetime: Duration) -> F64? {
   // No value comes from the future, from a reading that was replaced, or from one that's too old.
   claim if result is some(value) {
-    any used in @readings {
+    any at, used in @readings {
       identical(used.value, value)
         and used.covers(moment, lifetime)
-        and every other in @readings { other.time <= used.time or other.time > moment }
+        and every later in @readings[at + 1..] { later.time > moment }
     }
   } else {
     every reading in @readings { not reading.covers(moment, lifetime) }
