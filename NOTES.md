@@ -1,7 +1,7 @@
 # Notes
 
 ## Open questions about the spec
-- Should anything that comes and goes in a unit's folder during a batch fail that unit? A `.csv` that's added and removed again within one piece can reach its total unnoticed, against rule 8. Its only trace is in the folder's times, which an ignored file, such as an editor's, moves in just the same way. Since those files are to be ignored, the folder's times aren't compared, and README.md lists this with the changes that can't be noticed.
+None.
 
 ## What must always hold
 1. When a piece is split, its two halves cover its minutes exactly, with no gap or overlap.
@@ -11,20 +11,19 @@
 5. A transformer with any failed piece is reported as incomplete, and is never given a partial total.
 6. Every transformer is in the report, and so is every piece that was split or failed. One transformer's trouble doesn't change another's result.
 7. A code for "no reading", or a blank, is never used as a load or a temperature, and never makes an earlier reading last longer.
-8. A unit's total comes from one version of its files, or the unit is incomplete. For a folder, that includes which files count in it, and that there's no single file.
-9. Without `--fill-gaps`, a fleet with no codes or blanks, whose files stay as they are, gets the report that it got before codes and changes were looked for.
+8. A unit's total comes from one version of its files, or the unit is incomplete, except for the changes that README.md lists as unnoticeable. For a folder, that includes which files count in it, and that there's no single file.
+9. Without `--fill-gaps`, looking for codes and changes makes no difference to the report of a fleet with no codes or blanks, whose files stay as they are.
 10. A total that rests on filled minutes says how many. Neither that count nor the total depends on how the year was split.
 11. Filling never changes a minute that a reading covers, never uses a code or a blank, and never touches a gap that's longer than asked.
 12. `gaps` and the built-in simulator agree on where each unit's gaps are, and on what it takes to fill them.
 13. However the same rows are divided among a folder's files, the totals, the minutes filled and the gaps are those that one file would give.
-14. A fleet with no folders of load or weather gets the answers that it got before folders were read.
+14. Reading folders makes no difference to the answers for a fleet with no folders of load or weather.
 15. No row is lost unnoticed: it's read, or its file is refused.
 16. However busy the batch is with other units, a piece is stopped at its limit, and not before.
 
 ## Other rules
 - The thermal simulator is this program's own, on the equations of IEEE C57.91, unless `--simulator` names another. In it, the air acts through the oil's time constant.
 - The built-in simulator rounds temperatures to millionths in each minute, so a total's last digits can differ from those of the unrounded equations. The owner has confirmed the rounded figures.
-- The year's first piece starts from the temperatures at which the first minute's load and weather would hold the transformer steady.
 - Splitting stops at one minute. A one-minute piece that runs too long has failed.
 - A piece with a minute that no reading covers fails, unless that minute is filled. Load and weather share one `reading_minutes`, so with hourly weather, load readings that are due every 15 minutes can be an hour apart unnoticed.
 - A simulator's helpers are killed as it exits. An answer that's still passing through one can be lost, which fails the piece.
@@ -47,7 +46,7 @@
 - A cell with only spaces in it is blank. If a header lacks several columns, the reason names the first in README.md's order.
 - With `--fill-gaps`, a `filled_minutes` that isn't a whole number is no more valid than one that's out of range. Without the option, the field is ignored.
 - The air has to be from -100 to 100 °C, and the oil and the winding from -100 to 300 °C. Anything else, unless it's a code, is taken for a bad record, and fails the piece.
-- A new mode, owner or number of hard links isn't a change to a file. Anything else that moves its times counts as one, such as `touch`, or setting the mode that it already had, since that looks just like a change that was undone. So does becoming readable or unreadable.
+- A new mode, owner or number of hard links isn't a change to a file, unless it's put back. Anything else that moves its times counts as one, such as `touch`, or setting the mode that it already had, since that looks just like a change that was undone. So does becoming readable or unreadable.
 - Of the changes to a unit's load or weather, the single file's is named first, then the folder's coming or going, and then its files' in reading order.
 - A link in the fleet's folder can't lead this program out of it, and the batch warns of one that tries to.
 - A simulator that prints more than 1 MiB is stopped, and its piece has failed. The report shows the last line of errors from a simulator that exited with an error or was killed.

@@ -49,7 +49,7 @@ A file whose header lacks one of its columns has a mistake, even if it has no ro
 
 Times are RFC 3339, such as `2026-01-01T00:15:00Z`, and have to rise. A leap second comes after 23:59:59 and before midnight, so 00:00 uses the midnight reading if there is one. A reading holds until the next one, but no longer than the unit's `reading_minutes`. A unit whose readings leave out any minute of the year is incomplete, unless `--fill-gaps` fills it.
 
-The values -99, -99.9, -999 and -9999 are a recorder's codes for "no reading", however they're spelled, so -99.00 is one too. A blank value is no reading either, even with `load_codes` of `none`. A row with a code or a blank still needs a valid, rising time, and is otherwise passed over: the reading before it goes on, for no longer than `reading_minutes` from its own time. **A code that isn't listed passes for a real reading** if it's within the ranges, which are -100 to 100 °C for the air, and any load that keeps the oil and the winding within 300 °C.
+The values -99, -99.9, -999 and -9999 are a recorder's codes for "no reading", however they're spelled, so -99.00 is one too. A blank value is no reading either, even with `load_codes` of `none`. A row with a code or a blank still needs a valid, rising time, and is otherwise passed over: the reading before it goes on, for no longer than `reading_minutes` from its own time. **A code that isn't listed passes for a real reading** if it's within the ranges, which are -100 to 100 °C for the air, and any load that keeps the oil and the winding within 300 °C. **A value that's cut short is read as it stands,** so a file that breaks off after the `2` of `20.68` ends with a load of 2.
 
 | Column of fleet.csv | Meaning |
 |-|-|
@@ -124,9 +124,17 @@ Writing to a file, adding to it, replacing, removing or creating it are all chan
 - One that's undone before the piece ends, and leaves no trace in the file's times. That's so if a missing file, or an extra one in a unit's folder, is created and removed again, if a whole folder is swapped and swapped back, or if a file is written and restored through a memory mapping or within one tick of the disk's clock.
 - One that's undone before the piece ends, down to the modification time, if the file has also got a new mode, owner or number of hard links.
 - One to a file that the batch can't reach, though another simulator can, such as a file behind a link that leads out of the folder. Nor are any other files of such a simulator checked.
+- Replacing the program that `--simulator` names.
+- Repointing a link and restoring it before the piece ends, if that link is only on the way to the file, as `current.csv` is in `load/T1.csv -> ../current.csv -> v1/01.csv`.
+
+It can also err the other way. A mode or a hard link that's changed and put back, as by a backup that makes hard links and then removes them, looks like a change that was undone, and can fail a unit.
 
 ## The simulator
-The built-in simulator steps through the top-oil, hot-spot and aging equations of IEEE C57.91 a minute at a time. A change in the air reaches the oil at the oil's own pace, as a change in load does. That's our choice: adding the air at once gave 7 to 8% more loss on the made-up fleet. The batch runs the simulator like this, and you can too, over any span:
+The built-in simulator steps through the top-oil, hot-spot and aging equations of IEEE C57.91 a minute at a time. A change in the air reaches the oil at the oil's own pace, as a change in load does. That's our choice: adding the air at once gave 7 to 8% more loss on the made-up fleet.
+
+The year starts steady, at the temperatures that its first minute's load and weather would hold. **So a spike in just that minute counts for far too much.**
+
+The batch runs the simulator like this, and you can too, over any span:
 
     out/fleet-aging simulate --unit=T1 --span=2026-04-01T00:00:00Z/2026-07-01T00:00:00Z --oil-c=46.107123 --winding-c=57.030574 tmp/grid
 
