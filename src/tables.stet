@@ -56,7 +56,7 @@ fn next_row(edit rows: csv.Reader, text: Str) -> Bool {
     // header will show.
     if e.kind is :wrong_cell_count {
       var plain = csv.reader(text, ',')
-      while plain.line < e.line and plain.next() { check_one_line(plain) }
+      while plain.line < e.line and (plain.next() catch _ { false }) { check_one_line(plain) }
     }
 
     fail e
