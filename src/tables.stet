@@ -27,9 +27,13 @@ pub fn each_row<Row: csv.Csv + Owned, E>(
 
   // A reader only looks for the columns as it decodes a row, and there may be none.
   _ = csv.decode<Row>(readable[..first_row(readable).1], ',', options)
-  while next_row(edit rows, readable) { handle(rows) }
+  has_quotes = text.has('"')  // Only a quoted cell can have a line break.
+  while next_row(edit rows, readable) {
+    if has_quotes { check_one_line(rows) }
+    handle(rows)
+  }
 
-  // Likewise, only a row shows it two names that differ just in the spaces around them.
+  // Nor does it refuse names that differ just in the spaces around them, until it decodes a row.
   if columns.any(column => header.row.count(name => name.trim_chars(padding) == column) > 1) {
     fail csv.ParseError { line: header.line, kind: :duplicate_column }
   }
@@ -51,7 +55,7 @@ fn without_unread_repeats(text: Str, names: [Text], columns: [Text]) -> Text? {
 }
 
 fn next_row(edit rows: csv.Reader, text: Str) -> Bool {
-  has_row = rows.next() catch e {
+  rows.next() catch e {
     // Ditto marks in different columns leave a row of the wrong length, which only a reader with no
     // header will show.
     if e.kind is :wrong_cell_count {
@@ -61,9 +65,6 @@ fn next_row(edit rows: csv.Reader, text: Str) -> Bool {
 
     fail e
   }
-
-  if has_row { check_one_line(rows) }
-  has_row
 }
 
 fn check_one_line(rows: csv.Reader) {
