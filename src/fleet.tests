@@ -1,5 +1,12 @@
-const header =
+// The columns that every fleet.csv has. Other tests add the optional ones to these.
+pub const header =
   "id,station,cooling,rated_mva,oil_rise_c,winding_rise_c,loss_ratio,oil_minutes,winding_minutes"
+
+// A unit for a test in which only its names matter.
+pub fn unit_named(id: Str, station: Str) -> Unit {
+  units = parse("{header}\n{id},{station},onan,1,1,1,1,1,1") catch e { panic("{e}") }
+  units[0]
+}
 
 fn complaint(rows: Str) -> Text {
   _ = parse("{header}\n{rows}") catch e { return "{e}" }

@@ -1,14 +1,8 @@
 import system { FakeDisk }
+import ./fleet
 import ./spans
 
 with Fs, Disk, FileInfo, FileControl = FakeDisk.new()
-
-fn unit_named(id: Str) -> Unit {
-  header =
-    "id,station,cooling,rated_mva,oil_rise_c,winding_rise_c,loss_ratio,oil_minutes,winding_minutes"
-  units = fleet.parse("{header}\n{id},{id},onan,1,1,1,1,1,1") catch e { panic("{e}") }
-  units[0]
-}
 
 // Writes a file with one reading, whose value is also its minute.
 fn write_reading(name: [u8], minute: u8) {
@@ -19,7 +13,7 @@ fn write_reading(name: [u8], minute: u8) {
 }
 
 fn loads_of(id: Str) -> List<F64> {
-  read_load("grid", unit_named(id)).series.readings.map(reading => reading.value)
+  read_load("grid", fleet.unit_named(id, "north")).series.readings.map(reading => reading.value)
 }
 
 test "a folder's files are read in the order of their names' bytes, even if those aren't UTF-8" {

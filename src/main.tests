@@ -3,11 +3,12 @@ import exec
 import file_details
 import tasks
 import server/scenarios { CommandResult, run_command, start_command, write_file }
+import ./fleet
 
 // Both units age at the normal rate under their rated load in air at 30 °C. One reading may last
 // a whole year, which keeps the records short.
-const fleet_csv = """
-  id,station,cooling,rated_mva,oil_rise_c,winding_rise_c,loss_ratio,oil_minutes,winding_minutes,reading_minutes
+const fleet_csv: Text = """
+  {columns}
   T1,north,onan,40,50,30,4,180,5,525600
   T2,north,odaf,20,50,30,4,180,5,525600
   """
@@ -308,7 +309,7 @@ test "a bad fleet or option starts nothing" with scenarios {
   })
 }
 
-const columns = "id,station,cooling,rated_mva,oil_rise_c,winding_rise_c,loss_ratio,oil_minutes,winding_minutes,reading_minutes"
+const columns: Text = "{fleet.header},reading_minutes"
 
 fn write_rows(name: Str, header: Str, rows: [Text]) {
   write_file("grid/{name}.csv", header + "\n" + rows.join("\n") + "\n")

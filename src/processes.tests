@@ -22,10 +22,7 @@ with Exec, Scripts = FakeExec.new(),
 
 // The units that these tests run. None of their files is there unless a test writes it.
 fn grid() -> Sources {
-  header =
-    "id,station,cooling,rated_mva,oil_rise_c,winding_rise_c,loss_ratio,oil_minutes,winding_minutes"
-  rows = ["T0", "T1", "T2", "T3", "T4", "-T 2"].map(id => "{id},north,onan,1,1,1,1,1,1")
-  units = fleet.parse(header + "\n" + rows.join("\n")) catch e { panic("{e}") }
+  units = ["T0", "T1", "T2", "T3", "T4", "-T 2"].map(id => fleet.unit_named(id, "north"))
   Sources { folder: "grid", fleet_file: folder.snapshot("grid", "fleet.csv"), units }
 }
 

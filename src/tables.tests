@@ -2,9 +2,11 @@ import ./fleet
 import ./records { Rows }
 import ./spans
 
+const fleet_header: Text = "{fleet.header},reading_minutes,load_codes"
+
 // Every kind of file that's read, with the columns that are read from it.
 table Kind | header: Str {
-  fleet    | "id,station,cooling,rated_mva,oil_rise_c,winding_rise_c,loss_ratio,oil_minutes,winding_minutes,reading_minutes,load_codes"
+  fleet    | fleet_header
   load     | "time,load_mva"
   weather  | "time,ambient_c"
 }
