@@ -5,28 +5,55 @@ import tasks
 import server/scenarios { CommandResult, run_command, start_command, write_file }
 import ./fleet
 
-// Both units age at the normal rate under their rated load in air at 30 °C. One reading may last
-// a whole year, which keeps the records short.
-const fleet_csv: Text = """
-  {columns}
-  T1,north,onan,40,50,30,4,180,5,525600
-  T2,north,odaf,20,50,30,4,180,5,525600
-  """
+const columns: Text = "{fleet.header},reading_minutes"
 
-const files: [(Str, [u8])] = [
-  ("grid/fleet.csv", fleet_csv),
-  ("grid/load/T1.csv", "time,load_mva\n2026-01-01T00:00:00Z,40\n"),
-  ("grid/load/T2.csv", "time,load_mva\n2026-01-01T00:00:00Z,20\n"),
-  ("grid/weather/north.csv", "time,ambient_c\n2026-01-01T00:00:00Z,30\n"),
-]
+// A unit's cooling, rated load and two rises. With any of these, it ages at the normal rate under
+// its rated load in air at 30 °C.
+const fifty_mva = "onan,50,55,25"
+const forty_mva = "onan,40,50,30"
+const twenty_mva = "odaf,20,50,30"
+
+const a_year = 525_600
+
+// A row of fleet.csv. Its readings last over a year by default, which keeps the records short.
+fn unit_row(
+  id: Str,
+  reading_minutes: Int = 600_000,
+  station: Str = "north",
+  ratings: Str = fifty_mva,
+) -> Text {
+  "{id},{station},{ratings},4,180,5,{reading_minutes}"
+}
+
+fn write_fleet(rows: [Text], header: Str = columns) { write_records("fleet.csv", rows, header) }
+
+// Writes a file in grid/. Unless it's given a header, it has the one for load or for weather.
+fn write_records(name: Str, rows: [Text], header: Str? = none) {
+  usual = if name.starts_with("load/") { "time,load_mva" } else { "time,ambient_c" }
+  write_file("grid/{name}", "{header else usual}\n" + rows.map(row => "{row}\n").join(""))
+}
+
+// Writes a file with one reading, at the start of 2026.
+fn write_steady(name: Str, value: Int) { write_records(name, ["2026-01-01T00:00:00Z,{value}"]) }
+
+const t1_row: Text = unit_row("T1", a_year, ratings: forty_mva)
+const t2_row: Text = unit_row("T2", a_year, ratings: twenty_mva)
+
+// Writes a whole fleet, in which T1 and T2 age at the normal rate for just the year 2026.
+fn write_two_units() {
+  write_fleet([t1_row, t2_row])
+  write_steady("load/T1.csv", 40)
+  write_steady("load/T2.csv", 20)
+  write_steady("weather/north.csv", 30)
+}
 
 const first_hour = "2026-01-01T00:00:00Z/2026-01-01T01:00:00Z"
 
+// Runs a test's scene on a machine with an empty disk. Its fleet goes in the folder grid/.
 fn with_grid(scene: fn()) {
   scenarios.run(
     main,
     autostart: false,
-    files: files,
     other_programs: name => match name {
       "meddler" => meddler()
       "counter" => counter()
@@ -57,6 +84,7 @@ fn complaint(exit_code: u8, message: Str) -> CommandResult {
 
 test "simulate prints the end temperatures and the loss" with scenarios {
   with_grid(() => {
+    write_two_units()
     answer = `{"unit":"T1","span":"2026-01-01T00:00:00Z/2026-01-01T01:00:00Z",`
       + `"oil_c":80.000000,"winding_c":110.000000,"loss_minutes":60.000000}`
     expect run_command("simulate grid --unit T1 --span {first_hour}")
@@ -66,6 +94,8 @@ test "simulate prints the end temperatures and the loss" with scenarios {
 
 test "simulate starts from the temperatures that it's given" with scenarios {
   with_grid(() => {
+    write_two_units()
+
     // The oil closes its gap of 90 degrees with a time constant of three hours.
     result = run_command("simulate grid --unit T1 --span {first_hour} --oil-c=-10 --winding-c=20")
     expect result.stdout.contains(`"oil_c":15.51218`)
@@ -75,11 +105,12 @@ test "simulate starts from the temperatures that it's given" with scenarios {
 
 test "simulate uses the unit's own rating, load and weather" with scenarios {
   with_grid(() => {
+    write_two_units()
+
     // T11 comes first, and is at its own rated load in air that's 15 degrees warmer.
-    [header, t1, ..] = fleet_csv.lines() else panic("it has two units")
-    write_file("grid/fleet.csv", "{header}\nT11,south,onan,10,40,25,4,180,5,60\n{t1}\n")
-    write_file("grid/load/T11.csv", "time,load_mva\n2026-01-01T00:00:00Z,10\n")
-    write_file("grid/weather/south.csv", "time,ambient_c\n2026-01-01T00:00:00Z,45\n")
+    write_fleet([unit_row("T11", 60, station: "south", ratings: "onan,10,40,25"), t1_row])
+    write_steady("load/T11.csv", 10)
+    write_steady("weather/south.csv", 45)
     expect run_command("simulate grid --unit T1 --span {first_hour}").stdout
       .contains(`"oil_c":80.000000,"winding_c":110.000000`)
     expect run_command("simulate grid --unit T11 --span {first_hour}").stdout
@@ -92,12 +123,11 @@ test "an id or a station keeps its bytes, in a file's name and in an argument" w
   name = "T\u{10FE80}"
   file = "{system.decode_file_name(name.bytes)}.csv"
   with_grid(() => {
-    write_file(
-      "grid/fleet.csv",
-      fleet_csv.lines()[..2].join("\n").replace(each("T1", "north"), name),
-    )
-    write_file("grid/load/{file}", "time,load_mva\n2026-01-01T00:00:00Z,40\n")
-    write_file("grid/weather/{file}", "time,ambient_c\n2026-01-01T00:00:00Z,30\n")
+    write_two_units()
+    (id, station) = each((name, "north"), ("T1", name))
+    write_fleet([unit_row(id, a_year, station, forty_mva)])
+    write_steady("load/{file}", 40)
+    write_steady("weather/{file}", 30)
     expect run_command("run grid --year 2026").stdout.contains("8760.000")
     expect system.raw_name_bytes(Exec.calls[0][2]).utf8() is not none
   })
@@ -105,21 +135,22 @@ test "an id or a station keeps its bytes, in a file's name and in an argument" w
 
 test "simulate says what's wrong with the records" with scenarios {
   with_grid(() => {
+    write_two_units()
     expect run_command("simulate grid --unit T9 --span {first_hour}")
       == complaint(2, "fleet.csv: T9 isn't listed")
     expect run_command("simulate nowhere --unit T1 --span {first_hour}")
       == complaint(2, "fleet.csv: no such file or folder")
 
-    write_file("grid/load/T1.csv", "time,load_mva\n2026-01-01T00:01:00Z,40\n")
+    write_records("load/T1.csv", ["2026-01-01T00:01:00Z,40"])
     expect run_command("simulate grid --unit T1 --span {first_hour}")
       == complaint(1, "no load reading covers 2026-01-01T00:00:00Z")
 
-    write_file("grid/weather/north.csv", "time,ambient_c\n2026-01-01T00:00:00Z,-998\n")
+    write_records("weather/north.csv", ["2026-01-01T00:00:00Z,-998"])
     expect run_command("simulate grid --unit T1 --span {first_hour}")
       == complaint(2, "weather/north.csv: ambient_c: must be from -100 to 100, on line 2")
 
-    write_file("grid/load/T1.csv", "time,load_mva\n2026-01-01T00:00:00Z,40\n")
-    write_file("grid/weather/north.csv", "time,ambient_c\n2026-01-01T00:00:00Z,-999\n")
+    write_steady("load/T1.csv", 40)
+    write_records("weather/north.csv", ["2026-01-01T00:00:00Z,-999"])
     expect run_command("simulate grid --unit T1 --span {first_hour}")
       == complaint(1, "no weather reading covers 2026-01-01T00:00:00Z")
   })
@@ -127,6 +158,7 @@ test "simulate says what's wrong with the records" with scenarios {
 
 test "output that's lost isn't a success" with scenarios {
   with_grid(() => {
+    write_two_units()
     process = start_command("simulate grid --unit T1 --span {first_hour}")
     process.close_output()
     expect process.wait_for_exit(1m) == 3
@@ -135,7 +167,8 @@ test "output that's lost isn't a success" with scenarios {
 
 test "a report that's lost isn't a success" with scenarios {
   with_grid(() => {
-    write_file("grid/fleet.csv", fleet_csv.lines()[..2].join("\n"))
+    write_two_units()
+    write_fleet([t1_row])
     process = start_command("run grid --year 2026")
     process.close_output()
     expect process.wait_for_exit(1m) == 3
@@ -144,6 +177,7 @@ test "a report that's lost isn't a success" with scenarios {
 
 test "a year at rated load costs a year of life" with scenarios {
   with_grid(() => {
+    write_two_units()
     stdout = """
       unit  hours lost  % of life
       T1      8760.000     4.8667
@@ -159,8 +193,9 @@ test "a year at rated load costs a year of life" with scenarios {
 
 test "records that begin at local midnight cover the local year" with scenarios {
   with_grid(() => {
-    write_file("grid/weather/north.csv", "time,ambient_c\n2026-01-01T00:00:00-05:00,30\n")
-    write_file("grid/fleet.csv", fleet_csv.replace("525600", "600000"))
+    write_two_units()
+    write_records("weather/north.csv", ["2026-01-01T00:00:00-05:00,30"])
+    write_fleet([unit_row("T1", ratings: forty_mva), unit_row("T2", ratings: twenty_mva)])
     expect run_command("run grid --year 2026").stdout.count("incomplete") == 2
     expect run_command("run grid --year 2026 --utc-offset -05:00").stdout.count("8760.000") == 2
     expect run_command("run grid --year 2026 --utc-offset EST").exit_code == 2
@@ -169,6 +204,7 @@ test "records that begin at local midnight cover the local year" with scenarios 
 
 test "an offset can't begin with a fraction of a second" with scenarios {
   with_grid(() => {
+    write_two_units()
     result = run_command("run grid --year 2026 --utc-offset {each(".5Z", ".5+01:00")}")
     expect result.exit_code == 2 and result.stdout == "" and result.stderr.contains("--utc-offset")
     expect result == run_command("run grid --year 2026 --utc-offset EST")
@@ -177,19 +213,14 @@ test "an offset can't begin with a fraction of a second" with scenarios {
 
 test "slow quarters are split, and the loss is that of one unbroken run" with scenarios {
   with_grid(() => {
+    write_two_units()
+
     // T1 is still heating up at the end of June and in mid-August, where two of its pieces meet.
-    write_file(
-      "grid/load/T1.csv",
-      """
-        time,load_mva
-        2026-01-01T00:00:00Z,5
-        2026-06-30T23:00:00Z,70
-        2026-07-01T02:00:00Z,5
-        2026-08-15T22:00:00Z,70
-        2026-08-16T01:00:00Z,5
-        """,
-    )
-    write_file("grid/fleet.csv", fleet_csv.lines()[..2].join("\n"))
+    write_records("load/T1.csv", [
+      "2026-01-01T00:00:00Z,5", "2026-06-30T23:00:00Z,70", "2026-07-01T02:00:00Z,5",
+      "2026-08-15T22:00:00Z,70", "2026-08-16T01:00:00Z,5",
+    ])
+    write_fleet([t1_row])
 
     year = spans.quarters(2026, 0)
     whole = Span { from: year[0].from, to: year[3].to }
@@ -218,7 +249,8 @@ test "slow quarters are split, and the loss is that of one unbroken run" with sc
 
 test "a unit that fails is incomplete, and the others go on" with scenarios {
   with_grid(() => {
-    write_file("grid/load/T1.csv", "time,load_mva\n2025-05-01T00:00:00Z,40\n")
+    write_two_units()
+    write_records("load/T1.csv", ["2025-05-01T00:00:00Z,40"])
     stdout = """
       unit  hours lost  % of life
       T1    incomplete
@@ -235,6 +267,7 @@ test "a unit that fails is incomplete, and the others go on" with scenarios {
 
 test "a simulator that always hangs is halved down to a minute, and then fails" with scenarios {
   with_grid(() => {
+    write_two_units()
     Exec.register("stuck", exec.Script { steps: [:sleep(24h)] })
     result = run_command("run grid --year 2026 --simulator stuck --time-limit 1s")
     expect result.exit_code == 1 and result.stdout.count("incomplete") == 2
@@ -247,8 +280,7 @@ test "a simulator that always hangs is halved down to a minute, and then fails" 
 test "as many simulators run at once as --jobs says, or else one for each core" with scenarios {
   (option, expected) = each(("-j 1", 1), ("--jobs 3", 3), ("--jobs 11", 10), ("", 7))
   with_grid(() => {
-    rows = List.filled_by(10, number => "U{number},north,onan,40,50,30,4,180,5,60\n")
-    write_file("grid/fleet.csv", fleet_csv.lines()[0] + "\n" + rows.join(""))
+    write_fleet(List.filled_by(10, number => unit_row("U{number}")))
     Process.cpu_count.answer_next(7)
     Exec.register("stuck", exec.Script { steps: [:sleep(24h)] })
     process = start_command("run grid --year 2026 --simulator stuck {option}")
@@ -260,6 +292,7 @@ test "as many simulators run at once as --jobs says, or else one for each core" 
 
 test "without --time-limit, a piece is split after a minute" with scenarios {
   with_grid(() => {
+    write_two_units()
     Exec.register("stuck", exec.Script { steps: [:sleep(24h)] })
     process = start_command("run grid --year 2026 --simulator stuck -j 1")
     scenarios.wait(59s)
@@ -273,11 +306,11 @@ test "without --time-limit, a piece is split after a minute" with scenarios {
 test "a mistake in a station's file, even outside the year, fails only its own units"
     with scenarios {
   with_grid(() => {
-    write_file("grid/fleet.csv", fleet_csv.replace("T1,north", "T1,south"))
-    write_file(
-      "grid/weather/south.csv",
-      "time,ambient_c\n2020-01-02T00:00:00Z,30\n2020-01-01T00:00:00Z,30\n2026-01-01T00:00:00Z,30\n",
-    )
+    write_two_units()
+    write_fleet([unit_row("T1", a_year, station: "south", ratings: forty_mva), t2_row])
+    write_records("weather/south.csv", [
+      "2020-01-02T00:00:00Z,30", "2020-01-01T00:00:00Z,30", "2026-01-01T00:00:00Z,30",
+    ])
     stdout = """
       unit  hours lost  % of life
       T1    incomplete
@@ -293,37 +326,21 @@ test "a mistake in a station's file, even outside the year, fails only its own u
 
 test "a bad fleet or option starts nothing" with scenarios {
   with_grid(() => {
+    write_two_units()
     Exec.only_scripts = true
     expect run_command("run grid --year 2026 --simulator absent")
       == complaint(2, "absent can't be run: no such file or folder")
     expect run_command("run nowhere --year 2026")
       == complaint(2, "fleet.csv: no such file or folder")
-    write_file("twice/fleet.csv", fleet_csv.replace("T2", "T1"))
-    expect run_command("run twice --year 2026") == complaint(2, "fleet.csv: T1 is listed twice")
     for option in ["--year 0", "--year 2026 -j 0", "--year 2026 --time-limit 0s"] {
       result = run_command("run grid {option}")
       expect result.exit_code == 2 and result.stderr.contains("must be")
     }
 
+    write_fleet([t1_row, unit_row("T1")])
+    expect run_command("run grid --year 2026") == complaint(2, "fleet.csv: T1 is listed twice")
     expect Exec.calls.is_empty()
   })
-}
-
-const columns: Text = "{fleet.header},reading_minutes"
-
-fn write_rows(name: Str, header: Str, rows: [Text]) {
-  write_file("grid/{name}.csv", header + "\n" + rows.join("\n") + "\n")
-}
-
-fn write_load(id: Str, rows: [Text]) { write_rows("load/{id}", "time,load_mva", rows) }
-
-fn write_weather(station: Str, rows: [Text]) {
-  write_rows("weather/{station}", "time,ambient_c", rows)
-}
-
-// A row of fleet.csv for a unit that ages at the normal rate under 50 MVA, in air at 30 °C.
-fn fifty_mva(id: Str, reading_minutes: Int = 600_000) -> Text {
-  "{id},north,onan,50,55,25,4,180,5,{reading_minutes}"
 }
 
 // 50 MVA all year, but for an hour in July.
@@ -333,10 +350,11 @@ fn load_with(value: Str) -> List<Text> {
 
 test "a recorder's code isn't a load, but another negative number is" with scenarios {
   with_grid(() => {
-    write_rows("fleet", columns, [fifty_mva("T1"), fifty_mva("T2"), fifty_mva("T3")])
-    write_load("T1", load_with("-99"))
-    write_load("T2", load_with("-99.00") + ["2026-12-01T00:00:00Z,-9999"])
-    write_load("T3", load_with("-60"))
+    write_fleet([unit_row("T1"), unit_row("T2"), unit_row("T3")])
+    write_steady("weather/north.csv", 30)
+    write_records("load/T1.csv", load_with("-99"))
+    write_records("load/T2.csv", load_with("-99.00") + ["2026-12-01T00:00:00Z,-9999"])
+    write_records("load/T3.csv", load_with("-60"))
     stdout = """
       unit  hours lost  % of life
       T1      8760.000     4.8667
@@ -352,9 +370,9 @@ test "a recorder's code isn't a load, but another negative number is" with scena
 
 test "a recorder's code isn't the air's temperature" with scenarios {
   with_grid(() => {
-    write_rows("fleet", columns, [fifty_mva("T1")])
-    write_load("T1", ["2026-01-01T00:00:00Z,50"])
-    write_weather("north", [
+    write_fleet([unit_row("T1")])
+    write_steady("load/T1.csv", 50)
+    write_records("weather/north.csv", [
       "2026-01-01T00:00:00Z,30",
       "2026-07-01T00:00:00Z,-99",
       "2026-08-01T00:00:00Z,30",
@@ -375,18 +393,18 @@ test "a recorder's code isn't the air's temperature" with scenarios {
 
 test "a recorder's code covers no minute, and doesn't make a reading last longer" with scenarios {
   with_grid(() => {
-    write_rows("fleet", columns, ["T1", "T2", "T3"].map(id => fifty_mva(id, 300_000)))
-    write_load("T1", [
+    write_fleet(["T1", "T2", "T3"].map(id => unit_row(id, 300_000)))
+    write_records("load/T1.csv", [
       "2026-01-01T00:00:00Z,50",
       "2026-06-01T00:00:00Z,-99",
       "2026-06-01T00:15:00Z,-999",
       "2026-12-01T00:00:00Z,50",
     ])
-    write_load("T2", [
+    write_records("load/T2.csv", [
       "2026-01-01T00:00:00Z,-99", "2026-01-01T00:15:00Z,50", "2026-07-01T00:00:00Z,50",
     ])
-    write_load("T3", ["2026-01-01T00:00:00Z,50", "2026-07-01T00:00:00Z,50"])
-    write_weather("north", ["2026-01-01T00:00:00Z,30", "2026-07-01T00:00:00Z,30"])
+    write_records("load/T3.csv", ["2026-01-01T00:00:00Z,50", "2026-07-01T00:00:00Z,50"])
+    write_records("weather/north.csv", ["2026-01-01T00:00:00Z,30", "2026-07-01T00:00:00Z,30"])
     stdout = """
       unit  hours lost  % of life
       T1    incomplete
@@ -404,14 +422,14 @@ test "a recorder's code covers no minute, and doesn't make a reading last longer
 
 test "a blank covers no minute, and doesn't make a reading last longer" with scenarios {
   with_grid(() => {
-    write_rows("fleet", columns, ["T1", "T2"].map(id => fifty_mva(id, 300_000)))
-    write_load("T1", [
+    write_fleet(["T1", "T2"].map(id => unit_row(id, 300_000)))
+    write_records("load/T1.csv", [
       "2026-01-01T00:00:00Z,50", "2026-05-01T00:00:00Z,", "2026-07-01T00:00:00Z,50",
     ])
-    write_load("T2", [
+    write_records("load/T2.csv", [
       "2026-01-01T00:00:00Z,50", "2026-07-01T00:00:00Z,", "2026-07-28T08:01:00Z,50",
     ])
-    write_weather("north", [
+    write_records("weather/north.csv", [
       "2026-01-01T00:00:00Z,30", "2026-02-01T00:00:00Z,", "2026-07-01T00:00:00Z,30",
     ])
     stdout = """
@@ -430,20 +448,23 @@ test "a blank covers no minute, and doesn't make a reading last longer" with sce
 test "load_codes replaces the usual codes for that unit's load, and not for its weather"
     with scenarios {
   with_grid(() => {
-    write_rows("fleet", "{columns},load_codes", [
-      "T1,north,onan,99,55,25,4,180,5,600000,none",
-      "T2,north,onan,99,55,25,4,180,5,600000,9999 0",
-      fifty_mva("T3") + ",",
-    ])
-    write_load("T1", ["2026-01-01T00:00:00Z,-99"])
-    write_load("T2", [
+    write_fleet(
+      [
+        unit_row("T1", ratings: "onan,99,55,25") + ",none",
+        unit_row("T2", ratings: "onan,99,55,25") + ",9999 0",
+        unit_row("T3") + ",",
+      ],
+      header: "{columns},load_codes",
+    )
+    write_records("load/T1.csv", ["2026-01-01T00:00:00Z,-99"])
+    write_records("load/T2.csv", [
       "2026-01-01T00:00:00Z,-99",
       "2026-03-01T00:00:00Z,0",
       "2026-05-01T00:00:00Z,9999",
       "2026-06-01T00:00:00Z,99",
     ])
-    write_load("T3", load_with("-99"))
-    write_weather("north", ["2026-01-01T00:00:00Z,30", "2026-07-01T00:00:00Z,-99"])
+    write_records("load/T3.csv", load_with("-99"))
+    write_records("weather/north.csv", ["2026-01-01T00:00:00Z,30", "2026-07-01T00:00:00Z,-99"])
     stdout = """
       unit  hours lost  % of life
       T1      8760.000     4.8667
@@ -459,7 +480,7 @@ test "load_codes replaces the usual codes for that unit's load, and not for its 
 
 test "a mistake in load_codes names that column" with scenarios {
   with_grid(() => {
-    write_rows("fleet", "{columns},load_codes", [fifty_mva("T1") + ",-99 n/a"])
+    write_fleet([unit_row("T1") + ",-99 n/a"], header: "{columns},load_codes")
     message = "fleet.csv: load_codes: must be numbers with spaces between them, or none, on line 2"
     expect run_command(each("run grid --year 2026", "simulate grid --unit T1 --span {first_hour}"))
       == complaint(2, message)
@@ -476,11 +497,12 @@ fn run_while(options: Str, meanwhile: fn()) -> CommandResult {
 
 test "a load file that's replaced during the batch doesn't give a mixed total" with scenarios {
   with_grid(() => {
-    write_rows("fleet", columns, [fifty_mva("T1")])
-    write_load("T1", ["2026-01-01T00:00:00Z,50"])
+    write_fleet([unit_row("T1")])
+    write_steady("weather/north.csv", 30)
+    write_steady("load/T1.csv", 50)
     result = run_while("--simulator slow", () => {
       scenarios.wait(100s)
-      write_load("T1", ["2026-01-01T00:00:00Z,60"])
+      write_steady("load/T1.csv", 60)
     })
 
     stdout = """
@@ -497,15 +519,17 @@ test "a load file that's replaced during the batch doesn't give a mixed total" w
 
 test "a changed file fails its own units, even in their last piece" with scenarios {
   with_grid(() => {
-    southern = fifty_mva("T3").replace("north", "south")
-    write_rows("fleet", columns, [fifty_mva("T1"), fifty_mva("T2"), southern])
-    write_load("T3", ["2026-01-01T00:00:00Z,50"])
-    write_weather("south", ["2026-01-01T00:00:00Z,30"])
+    write_fleet([unit_row("T1"), unit_row("T2"), unit_row("T3", station: "south")])
+    write_steady("load/T1.csv", 50)
+    write_steady("load/T2.csv", 50)
+    write_steady("weather/north.csv", 30)
+    write_steady("load/T3.csv", 50)
+    write_steady("weather/south.csv", 30)
     result = run_while("--simulator blind -j 3", () => {
       scenarios.wait(100s)
-      write_load("T1", ["2026-01-01T00:00:00Z,60"])
+      write_steady("load/T1.csv", 60)
       scenarios.wait(200s)
-      write_weather("south", ["2026-01-01T00:00:00Z,30", "2026-02-01T00:00:00Z,35"])
+      write_records("weather/south.csv", ["2026-01-01T00:00:00Z,30", "2026-02-01T00:00:00Z,35"])
     })
 
     stdout = """
@@ -525,11 +549,13 @@ test "a changed file fails its own units, even in their last piece" with scenari
 
 test "a changed fleet.csv is named before a changed load file" with scenarios {
   with_grid(() => {
-    write_rows("fleet", columns, [fifty_mva("T1")])
+    write_fleet([unit_row("T1")])
+    write_steady("load/T1.csv", 50)
+    write_steady("weather/north.csv", 30)
     result = run_while("--simulator blind", () => {
       scenarios.wait(200s)
-      write_rows("fleet", columns, [fifty_mva("T1").replace(",50,", ",62.5,")])
-      write_load("T1", ["2026-01-01T00:00:00Z,40", "2026-02-01T00:00:00Z,40"])
+      write_fleet([unit_row("T1", ratings: "onan,62.5,55,25")])
+      write_records("load/T1.csv", ["2026-01-01T00:00:00Z,40", "2026-02-01T00:00:00Z,40"])
     })
 
     stdout = """
@@ -635,12 +661,11 @@ test "a unit is incomplete just if one of its files changes while it rests on th
   })
 
   with_grid(() => {
-    write_rows("fleet", columns, [
-      fifty_mva("T1"),
-      fifty_mva("T2"),
-      fifty_mva("T3").replace("north", "south"),
-    ])
-    write_weather("south", ["2026-01-01T00:00:00Z,30"])
+    write_fleet([unit_row("T1"), unit_row("T2"), unit_row("T3", station: "south")])
+    write_steady("load/T1.csv", 50)
+    write_steady("load/T2.csv", 50)
+    write_steady("weather/north.csv", 30)
+    write_steady("weather/south.csv", 30)
     if missing != :fleet { act_on(missing, :remove_it) }
     result = run_while("--simulator blind -j {jobs}", () => {
       scenarios.wait(91s * quarters_done + 45s)
@@ -680,17 +705,13 @@ fn from_june(value: Int) -> List<Text> {
 test "gaps lists each gap and each bad file once, in order, and starts no simulator"
     with scenarios {
   with_grid(() => {
-    write_rows(
-      "fleet",
-      columns,
-      [
-        fifty_mva("T2", nearly_a_quarter),
-        fifty_mva("T10", nearly_a_quarter),
-        fifty_mva("T3", nearly_a_quarter + 60),
-        fifty_mva("T1", nearly_a_quarter),
-      ].map(row => row.replace("north", "w")),
-    )
-    write_load("T1", [
+    write_fleet([
+      unit_row("T2", nearly_a_quarter, station: "w"),
+      unit_row("T10", nearly_a_quarter, station: "w"),
+      unit_row("T3", nearly_a_quarter + 60, station: "w"),
+      unit_row("T1", nearly_a_quarter, station: "w"),
+    ])
+    write_records("load/T1.csv", [
       "2026-01-01T00:00:00Z,50",
       "2026-04-01T02:00:00Z,50",
       "2026-06-01T00:00:00Z,50",
@@ -698,8 +719,8 @@ test "gaps lists each gap and each bad file once, in order, and starts no simula
       "2026-08-30T00:00:00Z,50",
       "2026-10-15T00:00:00Z,50",
     ])
-    write_load(
-      "T10",
+    write_records(
+      "load/T10.csv",
       [
         "2025-01-01T00:00:00Z,50",
         "2025-10-02T00:00:00Z,50",
@@ -707,9 +728,8 @@ test "gaps lists each gap and each bad file once, in order, and starts no simula
         "2026-03-15T00:00:00Z,50",
       ] + from_june(50),
     )
-    act_on(:load_2, :remove_it)
-    write_load("T3", [])
-    write_weather("w", [
+    write_records("load/T3.csv", [])
+    write_records("weather/w.csv", [
       "2026-01-01T00:00:00Z,30",
       "2026-04-01T00:00:00Z,30",
       "2026-06-01T00:00:00Z,30",
@@ -737,18 +757,21 @@ test "gaps lists each gap and each bad file once, in order, and starts no simula
 test "gaps that start together go by the fill that they need, and a shared row appears once"
     with scenarios {
   with_grid(() => {
-    write_rows("fleet", "{columns},load_codes", [
-      fifty_mva("T1", 600_000) + ",none",
-      fifty_mva("T2", 600_060) + ",",
-      fifty_mva("T3", 600_000).replace("north", "south") + ",0",
-      fifty_mva("T4", 600_060).replace("north", "south") + ",",
-    ])
-    write_load("T1", ["2026-01-01T00:00:00Z,-99"])
-    write_load("T2", ["2026-01-01T00:00:00Z,-99", "2026-01-02T00:00:00Z,50"])
-    write_load("T3", ["2026-01-01T00:00:00Z,0", "2026-01-03T00:00:00Z,50"])
-    write_load("T4", ["2026-01-01T00:00:00Z,n/a"])
-    write_weather("north", ["2024-11-10T07:00:00Z,30", "2026-01-01T00:40:00Z,30"])
-    write_weather("south", ["2026-02-01T00:00:00Z,", "2026-01-01T00:00:00Z,30"])
+    write_fleet(
+      [
+        unit_row("T1", 600_000) + ",none",
+        unit_row("T2", 600_060) + ",",
+        unit_row("T3", 600_000, station: "south") + ",0",
+        unit_row("T4", 600_060, station: "south") + ",",
+      ],
+      header: "{columns},load_codes",
+    )
+    write_records("load/T1.csv", ["2026-01-01T00:00:00Z,-99"])
+    write_records("load/T2.csv", ["2026-01-01T00:00:00Z,-99", "2026-01-02T00:00:00Z,50"])
+    write_records("load/T3.csv", ["2026-01-01T00:00:00Z,0", "2026-01-03T00:00:00Z,50"])
+    write_records("load/T4.csv", ["2026-01-01T00:00:00Z,n/a"])
+    write_records("weather/north.csv", ["2024-11-10T07:00:00Z,30", "2026-01-01T00:40:00Z,30"])
+    write_records("weather/south.csv", ["2026-02-01T00:00:00Z,", "2026-01-01T00:00:00Z,30"])
     stdout = """
       file               fill needed  gap
       load/T2.csv              never  2026-01-01T00:00:00Z/2026-01-02T00:00:00Z
@@ -765,11 +788,11 @@ test "gaps that start together go by the fill that they need, and a shared row a
 
 test "a gap that ends as the local year begins isn't listed" with scenarios {
   with_grid(() => {
-    write_rows("fleet", columns, [fifty_mva("T1", 300_000)])
-    write_load("T1", [
+    write_fleet([unit_row("T1", 300_000)])
+    write_records("load/T1.csv", [
       "2024-01-01T00:00:00Z,50", "2026-01-01T05:00:00Z,50", "2026-07-01T00:00:00Z,50",
     ])
-    write_weather("north", ["2026-01-01T00:00:00Z,30", "2026-07-01T00:00:00Z,30"])
+    write_records("weather/north.csv", ["2026-01-01T00:00:00Z,30", "2026-07-01T00:00:00Z,30"])
     expect run_command("gaps grid --year 2026 --utc-offset -05:00")
       == CommandResult { stdout: "No gaps.\n" }
     expect run_command("gaps grid --year 2026").exit_code == 1
@@ -778,6 +801,7 @@ test "a gap that ends as the local year begins isn't listed" with scenarios {
 
 test "gaps refuses what run refuses, and a list that's lost isn't a success" with scenarios {
   with_grid(() => {
+    write_two_units()
     for arguments in ["nowhere --year 2026", "grid --year 2026 --utc-offset EST"] {
       result = run_command("gaps {arguments}")
       expect result.exit_code == 2 and result == run_command("run {arguments}")
@@ -793,9 +817,9 @@ test "gaps refuses what run refuses, and a list that's lost isn't a success" wit
 test "simulate fills short gaps if it's asked to, and prints how many minutes it filled"
     with scenarios {
   with_grid(() => {
-    write_rows("fleet", columns, [fifty_mva("T1", 60)])
-    write_load("T1", ["2026-07-01T10:00:00Z,-40", "2026-07-01T14:00:00Z,64"])
-    write_weather("north", [
+    write_fleet([unit_row("T1", 60)])
+    write_records("load/T1.csv", ["2026-07-01T10:00:00Z,-40", "2026-07-01T14:00:00Z,64"])
+    write_records("weather/north.csv", [
       "2026-07-01T11:00:00Z,24", "2026-07-01T13:00:00Z,30", "2026-07-01T14:00:00Z,31",
     ])
     span = "2026-07-01T11:30:00Z/2026-07-01T14:30:00Z"
@@ -810,7 +834,9 @@ test "simulate fills short gaps if it's asked to, and prints how many minutes it
 
 test "--fill-gaps takes a whole number from 1" with scenarios {
   with_grid(() => {
-    write_rows("fleet", columns, [fifty_mva("T1")])
+    write_fleet([unit_row("T1")])
+    write_steady("load/T1.csv", 50)
+    write_steady("weather/north.csv", 30)
     command = each("simulate grid --unit T1 --span {first_hour}", "run grid --year 2026")
     for value in ["0", "-1", "1.5", "60m", "1e2", "0x10", "all", ""] {
       result = run_command("{command} --fill-gaps={value}")
@@ -824,20 +850,31 @@ test "--fill-gaps takes a whole number from 1" with scenarios {
 
 test "a gap across two quarters is filled if its whole length is short enough" with scenarios {
   with_grid(() => {
-    write_rows(
-      "fleet",
-      columns,
-      ["T1", "T2", "T3", "T4", "T5"].map(id => fifty_mva(id, nearly_a_quarter)),
+    write_fleet(["T1", "T2", "T3", "T4", "T5"].map(id => unit_row(id, nearly_a_quarter)))
+    write_records(
+      "load/T1.csv",
+      ["2026-01-01T00:00:00Z,50", "2026-03-15T00:00:00Z,50"] + from_june(50),
     )
-    write_load("T1", ["2026-01-01T00:00:00Z,50", "2026-03-15T00:00:00Z,50"] + from_june(50))
-    write_load("T2", ["2026-01-01T00:00:00Z,50", "2026-04-01T02:00:00Z,50"] + from_june(50))
-    write_load("T3", ["2026-01-01T00:00:00Z,50", "2026-04-01T02:00:01Z,50"] + from_june(50))
-    write_load("T4", ["2026-01-01T00:00:00Z,-50", "2026-04-01T02:00:00Z,50"] + from_june(50))
+    write_records(
+      "load/T2.csv",
+      ["2026-01-01T00:00:00Z,50", "2026-04-01T02:00:00Z,50"] + from_june(50),
+    )
+    write_records(
+      "load/T3.csv",
+      ["2026-01-01T00:00:00Z,50", "2026-04-01T02:00:01Z,50"] + from_june(50),
+    )
+    write_records(
+      "load/T4.csv",
+      ["2026-01-01T00:00:00Z,-50", "2026-04-01T02:00:00Z,50"] + from_june(50),
+    )
     peak: List<Text> = [
       "2026-01-01T00:00:00Z,50", "2026-04-01T02:00:00Z,70", "2026-04-01T03:00:00Z,50",
     ]
-    write_load("T5", peak + from_june(50))
-    write_weather("north", ["2026-01-01T00:00:00Z,30", "2026-03-15T00:00:00Z,30"] + from_june(30))
+    write_records("load/T5.csv", peak + from_june(50))
+    write_records(
+      "weather/north.csv",
+      ["2026-01-01T00:00:00Z,30", "2026-03-15T00:00:00Z,30"] + from_june(30),
+    )
     stdout = """
       unit  hours lost  % of life  minutes filled
       T1      8760.000     4.8667               0
@@ -857,24 +894,24 @@ test "a gap across two quarters is filled if its whole length is short enough" w
 
 test "filling passes over codes and blanks, and counts a minute once" with scenarios {
   with_grid(() => {
-    write_rows("fleet", "{columns},load_codes", [
-      fifty_mva("T1", nearly_a_quarter) + ",",
-      fifty_mva("T2", nearly_a_quarter) + ",none",
-    ])
-    write_load(
-      "T1",
+    write_fleet(
+      [unit_row("T1", nearly_a_quarter) + ",", unit_row("T2", nearly_a_quarter) + ",none"],
+      header: "{columns},load_codes",
+    )
+    write_records(
+      "load/T1.csv",
       [
         "2026-01-01T00:00:00Z,50", "2026-03-31T23:00:00Z,-99", "2026-04-01T01:00:00Z,",
         "2026-04-01T02:00:00Z,50",
       ] + from_june(50),
     )
-    write_load(
-      "T2",
+    write_records(
+      "load/T2.csv",
       ["2026-01-01T00:00:00Z,50", "2026-02-01T00:00:00Z,", "2026-03-15T00:00:00Z,50"]
         + from_june(50),
     )
-    write_weather(
-      "north",
+    write_records(
+      "weather/north.csv",
       [
         "2026-01-01T00:00:00Z,30", "2026-01-01T03:00:00Z,30", "2026-04-01T03:00:00Z,-999",
         "2026-04-01T06:00:00Z,40", "2026-04-01T07:00:00Z,30",
@@ -894,21 +931,21 @@ test "filling passes over codes and blanks, and counts a minute once" with scena
 
 test "a gap at the year's edge is filled only from readings on both sides of it" with scenarios {
   with_grid(() => {
-    write_rows("fleet", columns, ["T1", "T2", "T3", "T4", "T5"].map(id => fifty_mva(id, 300_000)))
-    write_load("T1", [
+    write_fleet(["T1", "T2", "T3", "T4", "T5"].map(id => unit_row(id, 300_000)))
+    write_records("load/T1.csv", [
       "2025-06-06T20:00:00Z,50", "2026-01-01T06:00:00Z,50", "2026-07-01T00:00:00Z,50",
     ])
-    write_load("T2", [
+    write_records("load/T2.csv", [
       "2025-06-06T19:00:00Z,50", "2026-01-01T06:00:00Z,50", "2026-07-01T00:00:00Z,50",
     ])
-    write_load("T3", ["2026-01-01T05:30:00Z,50", "2026-07-01T00:00:00Z,50"])
-    write_load("T4", [
+    write_records("load/T3.csv", ["2026-01-01T05:30:00Z,50", "2026-07-01T00:00:00Z,50"])
+    write_records("load/T4.csv", [
       "2026-01-01T00:00:00Z,50", "2026-06-06T20:00:00Z,50", "2027-01-01T05:00:00Z,-99",
     ])
-    write_load("T5", [
+    write_records("load/T5.csv", [
       "2026-01-01T00:00:00Z,50", "2026-06-06T20:00:00Z,50", "2027-01-01T06:00:00Z,50",
     ])
-    write_weather("north", ["2026-01-01T00:00:00Z,30", "2026-07-01T00:00:00Z,30"])
+    write_records("weather/north.csv", ["2026-01-01T00:00:00Z,30", "2026-07-01T00:00:00Z,30"])
     stdout = """
       unit  hours lost  % of life  minutes filled
       T1      8760.000     4.8667              60
@@ -951,7 +988,7 @@ fn counter() -> u8 {
 test "another simulator's counts are checked, and only its finished pieces' are added up"
     with scenarios {
   with_grid(() => {
-    write_rows("fleet", columns, [fifty_mva("T1"), fifty_mva("T2"), fifty_mva("T3")])
+    write_fleet([unit_row("T1"), unit_row("T2"), unit_row("T3")])
     stdout = """
       unit  hours lost  % of life  minutes filled
       T1         5.000     0.0028              35
@@ -969,30 +1006,15 @@ test "another simulator's counts are checked, and only its finished pieces' are 
   })
 }
 
-// Writes a file of load or weather, with the header that goes with it.
-fn write_records(name: Str, rows: [Text]) {
-  header = if name.starts_with("load/") { "time,load_mva" } else { "time,ambient_c" }
-  write_file("monthly/{name}", ([header] + rows).join("\n") + "\n")
-}
-
-fn write_fleet(rows: [Text]) {
-  write_file("monthly/fleet.csv", ([columns] + rows).join("\n"))
-}
-
-// The same as `fifty_mva`, at the station w.
-fn at_w(id: Str, reading_minutes: Int = 600_000) -> Text {
-  fifty_mva(id, reading_minutes).replace("north", "w")
-}
-
 test "a folder's files give the total that one file of their rows gives" with scenarios {
   with_grid(() => {
-    write_fleet(["T1", "T2"].map(id => at_w(id)))
+    write_fleet(["T1", "T2"].map(id => unit_row(id)))
     write_file(
-      "monthly/load/T1/2026-07.csv",
+      "grid/load/T1/2026-07.csv",
       "load_mva,time\n55,2026-07-10T00:00:00Z\n45,2026-07-20T12:00:00Z\n",
     )
     write_file(
-      "monthly/load/T1/2026-01.csv",
+      "grid/load/T1/2026-01.csv",
       "time,load_mva\n2026-01-01T00:00:00Z,50\n2026-01-20T00:00:00Z,40",
     )
     write_records("load/T1/2026-02.csv", [])
@@ -1000,8 +1022,8 @@ test "a folder's files give the total that one file of their rows gives" with sc
       "2026-01-01T00:00:00Z,50", "2026-01-20T00:00:00Z,40", "2026-07-10T00:00:00Z,55",
       "2026-07-20T12:00:00Z,45",
     ])
-    write_records("weather/w/2025-12.csv", ["2025-12-31T00:00:00Z,10"])
-    write_records("weather/w/2026-06.csv", ["2026-06-01T00:00:00Z,30"])
+    write_records("weather/north/2025-12.csv", ["2025-12-31T00:00:00Z,10"])
+    write_records("weather/north/2026-06.csv", ["2026-06-01T00:00:00Z,30"])
     stdout = """
       unit  hours lost  % of life
       T1      2239.675     1.2443
@@ -1010,22 +1032,22 @@ test "a folder's files give the total that one file of their rows gives" with sc
       No piece was split or failed.
 
       """
-    expect run_command("run monthly --year 2026") == CommandResult { stdout }
+    expect run_command("run grid --year 2026") == CommandResult { stdout }
   })
 }
 
 test "a single file comes before a folder, and only some of a folder's files count" with scenarios {
   with_grid(() => {
-    write_fleet(["T1", "T2", "T3", "T4"].map(id => at_w(id)))
-    write_records("load/T1.csv", ["2026-01-01T00:00:00Z,50"])
-    write_records("load/T1/01.csv", ["2026-01-01T00:00:00Z,20"])
-    write_records("load/T2/01.csv", ["2026-01-01T00:00:00Z,50"])
-    write_file("monthly/load/T2/._01.csv", "junk\njunk\n")
+    write_fleet(["T1", "T2", "T3", "T4"].map(id => unit_row(id)))
+    write_steady("load/T1.csv", 50)
+    write_steady("load/T1/01.csv", 20)
+    write_steady("load/T2/01.csv", 50)
+    write_file("grid/load/T2/._01.csv", "junk\njunk\n")
     write_records("load/T2/02.CSV", ["2026-02-01T00:00:00Z,20"])
     write_records("load/T2/03.csv.bak", ["2026-03-01T00:00:00Z,20"])
     write_records("load/T2/old/04.csv", ["2026-04-01T00:00:00Z,20"])
-    write_file("monthly/load/T3/notes.txt", "The recorder was away.\n")
-    write_records("weather/w.csv", ["2026-01-01T00:00:00Z,30"])
+    write_file("grid/load/T3/notes.txt", "The recorder was away.\n")
+    write_steady("weather/north.csv", 30)
     stdout = """
       unit  hours lost  % of life
       T1      8760.000     4.8667
@@ -1038,28 +1060,34 @@ test "a single file comes before a folder, and only some of a folder's files cou
       T4    2026-01-01T00:00:00Z/2026-04-01T00:00:00Z  failed: exit code 2: fleet-aging: load/T4.csv: no such file or folder
 
       """
-    expect run_command("run monthly --year 2026") == CommandResult { exit_code: 1, stdout }
+    expect run_command("run grid --year 2026") == CommandResult { exit_code: 1, stdout }
   })
 }
 
 test "a folder's first mistake, in the byte order of its names, is given with its own file and line"
     with scenarios {
   with_grid(() => {
-    write_fleet([at_w("T1"), at_w("T2"), at_w("T3"), at_w("T4").replace(",w,", ",v,"), at_w("T5")])
-    write_records("load/T1/1.csv", ["2026-01-01T00:00:00Z,50"])
+    write_fleet([
+      unit_row("T1"),
+      unit_row("T2"),
+      unit_row("T3"),
+      unit_row("T4", station: "v"),
+      unit_row("T5"),
+    ])
+    write_steady("load/T1/1.csv", 50)
     write_records("load/T1/2.csv", ["2026-02-01T00:00:00Z,50"])
     write_records("load/T1/10.csv", ["2026-10-01T00:00:00Z,50"])
     write_records("load/T2/01.csv", ["2026-01-01T00:00:00Z,50", "2026-02-01T00:00:00Z,"])
     write_records("load/T2/02.csv", [])
     write_records("load/T2/03.csv", ["2026-02-01T00:00:00Z,50"])
-    write_records("load/T3/01.csv", ["2026-01-01T00:00:00Z,50"])
+    write_steady("load/T3/01.csv", 50)
     write_records("load/T3/02.csv", ["2026-02-01T00:00:00Z,50", "2026-02-02T00:00:00Z,abc"])
     write_records("load/T3/03.csv", ["2026-03-01T00:00:00Z,abc"])
-    write_records("load/T4.csv", ["2026-01-01T00:00:00Z,50"])
+    write_steady("load/T4.csv", 50)
     write_records("weather/v/01.csv", ["2026-01-01T00:00:00Z,30", "2026-02-01T00:00:00Z,30"])
     write_records("weather/v/02.csv", ["2026-01-31T00:00:00Z,-99", "2026-02-02T00:00:00Z,30"])
-    write_records("load/T5/01.csv", ["2026-01-01T00:00:00Z,50"])
-    write_records("weather/w.csv", ["2026-01-01T00:00:00Z,30"])
+    write_steady("load/T5/01.csv", 50)
+    write_steady("weather/north.csv", 30)
     stdout = """
       unit  hours lost  % of life
       T1    incomplete
@@ -1075,32 +1103,32 @@ test "a folder's first mistake, in the byte order of its names, is given with it
       T4    2026-01-01T00:00:00Z/2026-04-01T00:00:00Z  failed: exit code 2: fleet-aging: weather/v/02.csv: line 2: the time isn't later than the one above it
 
       """
-    expect run_command("run monthly --year 2026") == CommandResult { exit_code: 1, stdout }
+    expect run_command("run grid --year 2026") == CommandResult { exit_code: 1, stdout }
   })
 }
 
 // T1's gap is 240 minutes long, T2's 241 and the weather's 60. Each lies between two files or more.
 fn write_gaps_across_files() {
-  write_records("load/T1/2026-01.csv", ["2026-01-01T00:00:00Z,50"])
+  write_steady("load/T1/2026-01.csv", 50)
   write_records("load/T1/2026-03.csv", ["2026-03-31T23:00:00Z,-99"])
   write_records("load/T1/2026-04.csv", ["2026-04-01T01:00:00Z,", "2026-04-01T02:00:00Z,-40"])
   write_records("load/T1/2026-06.csv", ["2026-06-01T00:00:00Z,50"])
   write_records("load/T1/2026-08.csv", ["2026-08-01T00:00:00Z,50"])
   write_records("load/T1/2026-10.csv", ["2026-10-15T00:00:00Z,50"])
-  write_records("load/T2/a.csv", ["2026-01-01T00:00:00Z,50"])
+  write_steady("load/T2/a.csv", 50)
   write_records("load/T2/b.csv", [
     "2026-04-01T02:01:00Z,50", "2026-06-01T00:00:00Z,50", "2026-08-01T00:00:00Z,50",
     "2026-10-15T00:00:00Z,50",
   ])
-  write_records("weather/w/first.csv", [
+  write_records("weather/north/first.csv", [
     "2026-01-01T00:00:00Z,30", "2026-03-15T00:00:00Z,30", "2026-06-01T00:00:00Z,30",
   ])
-  write_records("weather/w/second.csv", ["2026-08-29T23:00:00Z,20", "2026-10-15T00:00:00Z,20"])
+  write_records("weather/north/second.csv", ["2026-08-29T23:00:00Z,20", "2026-10-15T00:00:00Z,20"])
 }
 
 test "a gap is filled across a folder's files" with scenarios {
   with_grid(() => {
-    write_fleet(["T1", "T2"].map(id => at_w(id, nearly_a_quarter)))
+    write_fleet(["T1", "T2"].map(id => unit_row(id, nearly_a_quarter)))
     write_gaps_across_files()
     stdout = """
       unit  hours lost  % of life  minutes filled
@@ -1111,19 +1139,19 @@ test "a gap is filled across a folder's files" with scenarios {
       T2    2026-01-01T00:00:00Z/2026-04-01T00:00:00Z  failed: exit code 1: fleet-aging: no load reading covers 2026-03-31T22:00:00Z
 
       """
-    expect run_command("run monthly --year 2026 --fill-gaps 240")
+    expect run_command("run grid --year 2026 --fill-gaps 240")
       == CommandResult { exit_code: 1, stdout }
   })
 }
 
 test "gaps lists a folder's gaps under its name, and its mistake under the file's" with scenarios {
   with_grid(() => {
-    write_fleet(["T1", "T2", "T2-a", "T3", "T3-a", "T4"].map(id => at_w(id, nearly_a_quarter)))
-    write_file("monthly/load/T2-a/notes.txt", "None yet.\n")
-    write_records("load/T3/01.csv", ["2026-01-01T00:00:00Z,50"])
+    write_fleet(["T1", "T2", "T2-a", "T3", "T3-a", "T4"].map(id => unit_row(id, nearly_a_quarter)))
+    write_file("grid/load/T2-a/notes.txt", "None yet.\n")
+    write_steady("load/T3/01.csv", 50)
     write_records("load/T3/02.csv", ["2026-06-01T00:00:00Z,50", "2026-06-02T00:00:00Z,abc"])
-    write_records("load/T3/03.csv", ["2026-01-01T00:00:00Z,50"])
-    write_records("load/T3-a.csv", ["2026-01-01T00:00:00Z,50"])
+    write_steady("load/T3/03.csv", 50)
+    write_steady("load/T3-a.csv", 50)
     write_gaps_across_files()
     stdout = """
       file            fill needed  gap
@@ -1133,25 +1161,27 @@ test "gaps lists a folder's gaps under its name, and its mistake under the file'
       load/T3-a.csv         never  2026-03-31T22:00:00Z/2027-01-01T00:00:00Z
       load/T3/02.csv        never  load_mva: must be a number, on line 3
       load/T4.csv           never  no such file or folder
-      weather/w                60  2026-08-29T22:00:00Z/2026-08-29T23:00:00Z
+      weather/north            60  2026-08-29T22:00:00Z/2026-08-29T23:00:00Z
 
       """
-    expect run_command("gaps monthly --year 2026") == CommandResult { exit_code: 1, stdout }
+    expect run_command("gaps grid --year 2026") == CommandResult { exit_code: 1, stdout }
   })
 }
 
 test "simulate reads folders too" with scenarios {
   with_grid(() => {
-    write_fleet([at_w("T1", 60)])
+    write_fleet([unit_row("T1", 60)])
     write_records("load/T1/2026-01.csv", ["2026-01-31T23:30:00Z,40"])
     write_records("load/T1/2026-02.csv", ["2026-02-01T01:00:00Z,60"])
-    write_records("weather/w/2026-01.csv", ["2026-01-31T23:15:00Z,10"])
-    write_records("weather/w/2026-02.csv", ["2026-02-01T00:15:00Z,12", "2026-02-01T01:15:00Z,14"])
+    write_records("weather/north/2026-01.csv", ["2026-01-31T23:15:00Z,10"])
+    write_records("weather/north/2026-02.csv", [
+      "2026-02-01T00:15:00Z,12", "2026-02-01T01:15:00Z,14",
+    ])
     stdout = `{"unit":"T1","span":"2026-01-31T23:30:00Z/2026-02-01T02:00:00Z","oil_c":63.721530,`
       + `"winding_c":97.189542,"loss_minutes":12.674632,"filled_minutes":30}`
       + "\n"
     expect run_command(
-      "simulate --unit=T1 --span=2026-01-31T23:30:00Z/2026-02-01T02:00:00Z --fill-gaps=30 monthly"
+      "simulate --unit=T1 --span=2026-01-31T23:30:00Z/2026-02-01T02:00:00Z --fill-gaps=30 grid"
     ) == CommandResult { stdout }
   })
 }
@@ -1159,9 +1189,10 @@ test "simulate reads folders too" with scenarios {
 // Starts a batch in which T1 and its station have a folder each, and T2 has a single file too.
 // During the second quarter, it acts on each of the files.
 fn run_with_folders(acts: [(Act, Str)]) -> CommandResult {
-  write_rows("fleet", columns, [at_w("T1"), fifty_mva("T2")])
-  act_on(:load_1, :remove_it)
-  for stem in ["load/T1", "load/T2", "weather/w"] {
+  write_fleet([unit_row("T1"), unit_row("T2", station: "south")])
+  write_steady("load/T2.csv", 50)
+  write_steady("weather/south.csv", 30)
+  for stem in ["load/T1", "load/T2", "weather/north"] {
     for name in ["02.csv", "04.csv", "notes.txt", ".02.csv", "old.csv/02.csv"] {
       write_file("grid/{stem}/{name}", "time\n2026-01-01T00:00:00Z\n")
     }
@@ -1195,7 +1226,7 @@ fn report_blaming(name: Str?) -> CommandResult {
 }
 
 test "a change to a file in a folder fails its unit" with scenarios {
-  (act, name) = (each(Act.all), each("load/T1/02.csv", "load/T1/04.csv", "weather/w/04.csv"))
+  (act, name) = (each(Act.all), each("load/T1/02.csv", "load/T1/04.csv", "weather/north/04.csv"))
   with_grid(() => {
     expect run_with_folders([(act, name)])
       == report_blaming(if act.is_change { name } else { none })
@@ -1203,7 +1234,7 @@ test "a change to a file in a folder fails its unit" with scenarios {
 }
 
 test "a new file that would count fails its unit, and so does a new single file" with scenarios {
-  name = "{each("load/T1", "weather/w")}{each("/01.csv", "/03.csv", "/05.csv", ".csv")}"
+  name = "{each("load/T1", "weather/north")}{each("/01.csv", "/03.csv", "/05.csv", ".csv")}"
   with_grid(() => {
     expect run_with_folders([(:overwrite, name)]) == report_blaming(name)
   })
@@ -1213,7 +1244,7 @@ test "what's ignored may change, come or go during the batch" with scenarios {
   act = each(Act.overwrite, :replace_it, :remove_it)
   names = [
     "load/T1/notes.txt", "load/T1/.02.csv", "load/T1/.03.csv", "load/T1/old.csv/02.csv",
-    "weather/w/03.CSV", "load/T2/02.csv", "load/T2/03.csv",
+    "weather/north/03.CSV", "load/T2/02.csv", "load/T2/03.csv",
   ]
   with_grid(() => {
     expect run_with_folders(names.map(name => (act, name))) == report_blaming(none)
@@ -1221,7 +1252,9 @@ test "what's ignored may change, come or go during the batch" with scenarios {
 }
 
 test "where several of a unit's files changed, the first in reading order is named" with scenarios {
-  names = ["load/T1.csv", "load/T1/02.csv", "load/T1/03.csv", "load/T1/04.csv", "weather/w/01.csv"]
+  names = [
+    "load/T1.csv", "load/T1/02.csv", "load/T1/03.csv", "load/T1/04.csv", "weather/north/01.csv",
+  ]
   first = each(0..names.size)
   with_grid(() => {
     acts = names[first..].map(name => {
@@ -1246,30 +1279,30 @@ test "a file that lacks a column is a mistake, even if it has no rows" with scen
     ("load/T1/02.csv", "2026-07-01T00:00:00Z,60\n", "time"),
     ("load/T1/02.csv", "time,mva\n", "load_mva"),
     ("load/T1/02.csv", "Export failed: recorder offline\n", "time"),
-    ("weather/w/03.csv", "", "time"),
-    ("weather/w/03.csv", "time,load_mva\n", "ambient_c"),
+    ("weather/north/03.csv", "", "time"),
+    ("weather/north/03.csv", "time,load_mva\n", "ambient_c"),
   )
   with_grid(() => {
-    write_fleet([at_w("T1")])
-    write_records("load/T1/01.csv", ["2026-01-01T00:00:00Z,50"])
-    write_records("weather/w/01.csv", ["2026-01-01T00:00:00Z,30"])
-    write_file("monthly/weather/w/02.csv", "ambient_c,note,time\n")
-    write_file("monthly/{name}", text)
+    write_fleet([unit_row("T1")])
+    write_steady("load/T1/01.csv", 50)
+    write_steady("weather/north/01.csv", 30)
+    write_file("grid/weather/north/02.csv", "ambient_c,note,time\n")
+    write_file("grid/{name}", text)
     reason = "{column}: there's no column with this name"
 
-    piece = run_command("simulate --unit=T1 --span={first_day} monthly")
+    piece = run_command("simulate --unit=T1 --span={first_day} grid")
     expect piece.exit_code == 2 and piece.stdout == ""
     expect piece.stderr.starts_with("fleet-aging: {name}: {reason}")
 
-    listed = run_command("gaps monthly --year 2026")
+    listed = run_command("gaps grid --year 2026")
     expect listed.exit_code == 1 and listed.stdout.contains("{name}        never  {reason}")
   })
 }
 
 test "ditto marks in fleet.csv don't swallow a unit" with scenarios {
   with_grid(() => {
-    rows = [fifty_mva("T1") + ",spare", fifty_mva("T2") + `,"`, fifty_mva("T3") + `,"`]
-    write_rows("fleet", "{columns},note", rows)
+    rows = [unit_row("T1") + ",spare", unit_row("T2") + `,"`, unit_row("T3") + `,"`]
+    write_fleet(rows, header: "{columns},note")
     expect run_command("{each("run", "gaps")} grid --year 2026")
       == complaint(2, "fleet.csv: line 3: a cell has a line break in it")
   })
@@ -1277,19 +1310,21 @@ test "ditto marks in fleet.csv don't swallow a unit" with scenarios {
 
 test "ditto marks don't swallow a reading, and other quotes are fine" with scenarios {
   with_grid(() => {
-    write_rows("fleet", "{columns},note", [
-      fifty_mva("T1") + ",",
-      fifty_mva("T2") + `,"spare, 6"" valve"`,
-    ])
-    write_rows("load/T1", "time,load_mva,note", [
-      "2026-01-01T00:00:00Z,50,checked",
-      `2026-04-01T00:00:00Z,50,"`,
-      `2026-07-01T00:00:00Z,60,"`,
-    ])
-    write_rows("load/T2", "time,load_mva,note\r", [
-      `2026-01-01T00:00:00Z,50,"checked, twice"` + "\r",
-      `2026-07-01T00:00:00Z,"60",""""` + "\r",
-    ])
+    write_fleet(
+      [unit_row("T1") + ",", unit_row("T2") + `,"spare, 6"" valve"`],
+      header: "{columns},note",
+    )
+    write_steady("weather/north.csv", 30)
+    write_records(
+      "load/T1.csv",
+      ["2026-01-01T00:00:00Z,50,checked", `2026-04-01T00:00:00Z,50,"`, `2026-07-01T00:00:00Z,60,"`],
+      header: "time,load_mva,note",
+    )
+    write_records(
+      "load/T2.csv",
+      [`2026-01-01T00:00:00Z,50,"checked, twice"` + "\r", `2026-07-01T00:00:00Z,"60",""""` + "\r"],
+      header: "time,load_mva,note\r",
+    )
     stdout = """
       unit  hours lost  % of life
       T1    incomplete
@@ -1305,14 +1340,22 @@ test "ditto marks don't swallow a reading, and other quotes are fine" with scena
 
 test "columns that aren't read may share a name" with scenarios {
   with_grid(() => {
-    write_rows("fleet", "note,{columns},note", ["a,{fifty_mva("T1")},b", "c,{fifty_mva("T2")},d"])
-    write_rows("weather/north", "flag,time,flag,ambient_c", ["ok,2026-01-01T00:00:00Z,ok,30"])
-    write_rows("load/T1", "time,load_mva,quality,amps,quality", [
-      "2026-01-01T00:00:00Z,50,good,418,good",
-    ])
-    write_rows("load/T2", "ambient_c,time,ambient_c,load_mva", [
-      "1,2026-01-01T00:00:00Z,2,50", "3,2026-07-01T00:00:00Z,4,60",
-    ])
+    write_fleet(["a,{unit_row("T1")},b", "c,{unit_row("T2")},d"], header: "note,{columns},note")
+    write_records(
+      "weather/north.csv",
+      ["ok,2026-01-01T00:00:00Z,ok,30"],
+      header: "flag,time,flag,ambient_c",
+    )
+    write_records(
+      "load/T1.csv",
+      ["2026-01-01T00:00:00Z,50,good,418,good"],
+      header: "time,load_mva,quality,amps,quality",
+    )
+    write_records(
+      "load/T2.csv",
+      ["1,2026-01-01T00:00:00Z,2,50", "3,2026-07-01T00:00:00Z,4,60"],
+      header: "ambient_c,time,ambient_c,load_mva",
+    )
     stdout = """
       unit  hours lost  % of life
       T1      8760.000     4.8667
@@ -1327,15 +1370,20 @@ test "columns that aren't read may share a name" with scenarios {
 
 test "gaps lists a repeated column only if it's read, and a note of two lines" with scenarios {
   with_grid(() => {
-    write_rows("fleet", columns, [
-      fifty_mva("T1"),
-      fifty_mva("T2"),
-      fifty_mva("T3").replace("north", "x"),
-    ])
-    write_rows("weather/x", "time,ambient_c,note", ["2026-01-01T00:00:00Z,30,\"new\nsensor\""])
-    write_rows("load/T1", "time,load_mva,load_mva", ["2026-01-01T00:00:00Z,50,50"])
-    write_rows("load/T2", "time,load_mva,quality,quality", ["2026-01-01T00:00:00Z,50,good,good"])
-    write_load("T3", ["2026-01-01T00:00:00Z,50"])
+    write_fleet([unit_row("T1"), unit_row("T2"), unit_row("T3", station: "x")])
+    write_steady("weather/north.csv", 30)
+    write_records(
+      "weather/x.csv",
+      ["2026-01-01T00:00:00Z,30,\"new\nsensor\""],
+      header: "time,ambient_c,note",
+    )
+    write_records("load/T1.csv", ["2026-01-01T00:00:00Z,50,50"], header: "time,load_mva,load_mva")
+    write_records(
+      "load/T2.csv",
+      ["2026-01-01T00:00:00Z,50,good,good"],
+      header: "time,load_mva,quality,quality",
+    )
+    write_steady("load/T3.csv", 50)
     stdout = """
       file           fill needed  gap
       load/T1.csv          never  two columns have the same name, on line 1
@@ -1349,8 +1397,8 @@ test "gaps lists a repeated column only if it's read, and a note of two lines" w
 test "a leap second comes before midnight, within a file or across two" with scenarios {
   (start, leap, midnight) = ("2015-01-01T00:00:00Z", "2015-06-30T23:59:60Z", "2015-07-01T00:00:00Z")
   with_grid(() => {
-    write_fleet(["T1", "T2", "T3", "T4"].map(id => at_w(id)))
-    write_records("weather/w.csv", ["{start},30"])
+    write_fleet(["T1", "T2", "T3", "T4"].map(id => unit_row(id)))
+    write_records("weather/north.csv", ["{start},30"])
     write_records("load/T1.csv", [
       "{start},50",
       "2015-06-30T23:59:59Z,80",
@@ -1372,6 +1420,6 @@ test "a leap second comes before midnight, within a file or across two" with sce
       T4    2015-01-01T00:00:00Z/2015-04-01T00:00:00Z  failed: exit code 2: fleet-aging: load/T4.csv: line 4: the time isn't later than the one above it
 
       """
-    expect run_command("run monthly --year 2015") == CommandResult { exit_code: 1, stdout }
+    expect run_command("run grid --year 2015") == CommandResult { exit_code: 1, stdout }
   })
 }
