@@ -1,85 +1,141 @@
-// These tests run the real main on a simulated machine.
+// The simulated machine on which the real main is tested, with its other programs.
 import exec
 import file_details
 import tasks
 import server/scenarios { CommandResult, run_command, start_command, write_file }
-import ./fleet
-
-const columns: Text = "{fleet.header},reading_minutes"
-
-// A unit's cooling, rated load and two rises. With any of these, it ages at the normal rate under
-// its rated load in air at 30 °C.
-const fifty_mva = "onan,50,55,25"
-const forty_mva = "onan,40,50,30"
-const twenty_mva = "odaf,20,50,30"
-
-const a_year = 525_600
-
-// A row of fleet.csv. Its readings last over a year by default, which keeps the records short.
-fn unit_row(
-  id: Str,
-  reading_minutes: Int = 600_000,
-  station: Str = "north",
-  ratings: Str = fifty_mva,
-) -> Text {
-  "{id},{station},{ratings},4,180,5,{reading_minutes}"
+import ./end_to_end/grid {
+  a_year, columns, forty_mva, from_june, nearly_a_quarter, t1_row, t2_row, twenty_mva, unit_row,
+  write_fleet, write_records, write_steady, write_two_units,
 }
-
-fn write_fleet(rows: [Text], header: Str = columns) { write_records("fleet.csv", rows, header) }
-
-// Writes a file in grid/. Unless it's given a header, it has the one for load or for weather.
-fn write_records(name: Str, rows: [Text], header: Str? = none) {
-  usual = if name.starts_with("load/") { "time,load_mva" } else { "time,ambient_c" }
-  write_file("grid/{name}", "{header else usual}\n" + rows.map(row => "{row}\n").join(""))
-}
-
-// Writes a file with one reading, at the start of 2026.
-fn write_steady(name: Str, value: Int) { write_records(name, ["2026-01-01T00:00:00Z,{value}"]) }
-
-const t1_row: Text = unit_row("T1", a_year, ratings: forty_mva)
-const t2_row: Text = unit_row("T2", a_year, ratings: twenty_mva)
-
-// Writes a whole fleet, in which T1 and T2 age at the normal rate for just the year 2026.
-fn write_two_units() {
-  write_fleet([t1_row, t2_row])
-  write_steady("load/T1.csv", 40)
-  write_steady("load/T2.csv", 20)
-  write_steady("weather/north.csv", 30)
-}
-
-const first_hour = "2026-01-01T00:00:00Z/2026-01-01T01:00:00Z"
 
 // Runs a test's scene on a machine with an empty disk. Its fleet goes in the folder grid/.
-fn with_grid(scene: fn()) {
+pub fn with_grid(scene: fn()) {
   scenarios.run(
     main,
     autostart: false,
     other_programs: name => match name {
-      "meddler" => meddler()
+      "slow" => slow()
+      "blind" => blind()
       "counter" => counter()
-      else => simulator(name)
+      "meddler" => meddler()
+      else => main()
     },
     scene,
   )
 }
 
-// `slow` is main itself, after a second for each day of its span. `blind` takes as long, reads no
-// file, and answers that an hour was lost. Any other simulator is just main.
-fn simulator(name: Str) -> u8 {
-  if name is not "slow" | "blind" { return main() }
-  span = Span.read(option_value("--span=")) else panic("the batch writes a valid span")
-  _ = tasks.sleep(1s * (span.to - span.from) / (24 * 60))
-  if name == "slow" { return main() }
+pub const first_hour = "2026-01-01T00:00:00Z/2026-01-01T01:00:00Z"
 
+pub fn complaint(exit_code: u8, message: Str) -> CommandResult {
+  CommandResult { exit_code, stderr: "fleet-aging: {message}\n" }
+}
+
+// A simulator that's main itself, after a second for each day of its span.
+fn slow() -> u8 {
+  wait_a_second_a_day()
+  main()
+}
+
+// A simulator that takes as long as `slow`, reads no file, and answers that an hour was lost.
+fn blind() -> u8 {
+  wait_a_second_a_day()
   run = thermal.Run { end: Temperatures { oil_c: 50, winding_c: 60 }, loss: 60 }
-  Console.print(protocol.write_answer(option_value("--unit="), span, run))
+  Console.print(protocol.write_answer(option_value("--unit="), asked_span(), run))
   0
+}
+
+// A simulator that answers that it filled 7 minutes, except in a few pieces.
+fn counter() -> u8 {
+  if not Env.args().map(word => "{word}").join(" ").ends_with(" --fill-gaps=90 grid") { return 9 }
+  (unit, span) = (option_value("--unit="), option_value("--span="))
+  filled = match (unit[..], span[..7]) {
+    ("T2", "2026-04") => ""
+    ("T3", "2026-01") => `,"filled_minutes":129600`
+    ("T3", "2026-04") => `,"filled_minutes":131041`
+    else => `,"filled_minutes":7`
+  }
+
+  answer = `{"unit":"UNIT","span":"SPAN","oil_c":50,"winding_c":60,"loss_minutes":60`
+  io.write_stdout(answer.replace("UNIT", unit).replace("SPAN", span) + filled + "}\n") catch _ {
+    return 3
+  }
+
+  if unit == "T1" and span == "{spans.quarters(2026, 0)[0]}" { _ = tasks.sleep(8s) }
+  0
+}
+
+fn wait_a_second_a_day() {
+  span = asked_span()
+  _ = tasks.sleep(1s * (span.to - span.from) / (24 * 60))
+}
+
+fn asked_span() -> Span {
+  Span.read(option_value("--span=")) else panic("the batch writes a valid span")
 }
 
 fn option_value(prefix: Str) -> Text { Env.args().filter_map(word => word.strip_prefix(prefix))[0] }
 
-fn complaint(exit_code: u8, message: Str) -> CommandResult {
-  CommandResult { exit_code, stderr: "fleet-aging: {message}\n" }
+// Has another program act on a file in grid/.
+pub fn meddle(act: Act, name: Str) {
+  expect run_command("{act.name} grid/{name}", program: "meddler") == CommandResult {}
+}
+
+fn meddler() -> u8 {
+  [name, path] = Env.args() else panic("it takes an act and a file")
+  act = Act.from_name(name) else panic("that's an act")
+  act.apply("{path}") catch e { return io.report(1, "{e}") }
+  0
+}
+
+// What another program may do to a file, and whether that changes it.
+pub table Act            | is_change: Bool {
+  leave_alone            | false
+  read_it                | false
+  set_mode               | false
+  add_hard_link          | false
+  overwrite              | true
+  add_a_row              | true
+  replace_it             | true
+  remove_it              | true
+  overwrite_keeping_time | true
+  overwrite_and_undo     | true
+  replace_and_undo       | true
+}
+
+// A missing file is left missing, unless the act is to write or replace it.
+pub fn Act.creates(self) -> Bool { self is :overwrite | :add_a_row | :replace_it }
+
+fn Act.apply(self, path: Path) {
+  before = io.stat(path) else {
+    if @creates() { io.save(path, "time\n") }
+    return
+  }
+
+  contents = io.read(path)
+  other = contents.replace("0", "1")  // This has the same size.
+  match self {
+    :leave_alone | :read_it => {}
+    :set_mode => file_details.chmod(path, 0o600)
+    :add_hard_link => file_details.make_hard_link(path, "{path}.link")
+    :overwrite => io.open_to_write(path).write_at(0, other)
+    :add_a_row => io.append_lines(path, "2027-01-01T00:00:00Z,30\n")
+    :replace_it => io.save(path, other)
+    :remove_it => io.remove(path)
+    :overwrite_keeping_time => {
+      Act.overwrite.apply(path)
+      file_details.set_times(path, before.modified, before.modified)
+    }
+    :overwrite_and_undo => {
+      Act.overwrite.apply(path)
+      io.open_to_write(path).write_at(0, contents)
+      file_details.set_times(path, before.modified, before.modified)
+    }
+    :replace_and_undo => {
+      io.rename(path, "{path}.old")
+      io.save(path, other)
+      io.rename("{path}.old", path)
+    }
+  }
 }
 
 test "simulate prints the end temperatures and the loss" with scenarios {
@@ -570,74 +626,12 @@ test "a changed fleet.csv is named before a changed load file" with scenarios {
   })
 }
 
-// What another program may do to a file, and whether that changes it.
-table Act                | is_change: Bool {
-  leave_alone            | false
-  read_it                | false
-  set_mode               | false
-  add_hard_link          | false
-  overwrite              | true
-  add_a_row              | true
-  replace_it             | true
-  remove_it              | true
-  overwrite_keeping_time | true
-  overwrite_and_undo     | true
-  replace_and_undo       | true
-}
-
-// A missing file is left missing, unless the act is to write or replace it.
-fn Act.creates(self) -> Bool { self is :overwrite | :add_a_row | :replace_it }
-
-fn Act.apply(self, path: Path) {
-  before = io.stat(path) else {
-    if @creates() { io.save(path, "time\n") }
-    return
-  }
-
-  contents = io.read(path)
-  other = contents.replace("0", "1")  // This has the same size.
-  match self {
-    :leave_alone | :read_it => {}
-    :set_mode => file_details.chmod(path, 0o600)
-    :add_hard_link => file_details.make_hard_link(path, "{path}.link")
-    :overwrite => io.open_to_write(path).write_at(0, other)
-    :add_a_row => io.append_lines(path, "2027-01-01T00:00:00Z,30\n")
-    :replace_it => io.save(path, other)
-    :remove_it => io.remove(path)
-    :overwrite_keeping_time => {
-      Act.overwrite.apply(path)
-      file_details.set_times(path, before.modified, before.modified)
-    }
-    :overwrite_and_undo => {
-      Act.overwrite.apply(path)
-      io.open_to_write(path).write_at(0, contents)
-      file_details.set_times(path, before.modified, before.modified)
-    }
-    :replace_and_undo => {
-      io.rename(path, "{path}.old")
-      io.save(path, other)
-      io.rename("{path}.old", path)
-    }
-  }
-}
-
 table GridFile | path: Str {
   fleet        | "fleet.csv"
   load_1       | "load/T1.csv"
   load_2       | "load/T2.csv"
   north        | "weather/north.csv"
   south        | "weather/south.csv"
-}
-
-fn act_on(file: GridFile, act: Act) {
-  expect run_command("{act.name} grid/{file.path}", program: "meddler") == CommandResult {}
-}
-
-fn meddler() -> u8 {
-  [name, path] = Env.args() else panic("it takes an act and a file")
-  act = Act.from_name(name) else panic("that's an act")
-  act.apply("{path}") catch e { return io.report(1, "{e}") }
-  0
 }
 
 type Jobs = Int where 1 <= it <= 3
@@ -666,10 +660,10 @@ test "a unit is incomplete just if one of its files changes while it rests on th
     write_steady("load/T2.csv", 50)
     write_steady("weather/north.csv", 30)
     write_steady("weather/south.csv", 30)
-    if missing != :fleet { act_on(missing, :remove_it) }
+    if missing != :fleet { meddle(:remove_it, missing.path) }
     result = run_while("--simulator blind -j {jobs}", () => {
       scenarios.wait(91s * quarters_done + 45s)
-      for file, act in acts { act_on(file, act) }
+      for file, act in acts { meddle(act, file.path) }
     })
 
     var losses = List<Text>(), failures = List<Text>()
@@ -692,14 +686,6 @@ test "a unit is incomplete just if one of its files changes while it rests on th
     expect rows[1..4] == losses and rows[6..] == failures
     expect result.exit_code == if failures.is_empty() { 0 } else { 1 }
   })
-}
-
-// With readings that last this long, one on 1 January runs out at 22:00 on 31 March.
-const nearly_a_quarter = 129_480
-
-// Readings that leave no gap from 1 June on, if they last nearly a quarter.
-fn from_june(value: Int) -> List<Text> {
-  ["06-01", "08-01", "10-15"].map(day => "2026-{day}T00:00:00Z,{value}")
 }
 
 test "gaps lists each gap and each bad file once, in order, and starts no simulator"
@@ -965,26 +951,6 @@ test "a gap at the year's edge is filled only from readings on both sides of it"
   })
 }
 
-// Another simulator, which answers that it filled 7 minutes, except in a few pieces.
-fn counter() -> u8 {
-  if not Env.args().map(word => "{word}").join(" ").ends_with(" --fill-gaps=90 grid") { return 9 }
-  (unit, span) = (option_value("--unit="), option_value("--span="))
-  filled = match (unit[..], span[..7]) {
-    ("T2", "2026-04") => ""
-    ("T3", "2026-01") => `,"filled_minutes":129600`
-    ("T3", "2026-04") => `,"filled_minutes":131041`
-    else => `,"filled_minutes":7`
-  }
-
-  answer = `{"unit":"UNIT","span":"SPAN","oil_c":50,"winding_c":60,"loss_minutes":60`
-  io.write_stdout(answer.replace("UNIT", unit).replace("SPAN", span) + filled + "}\n") catch _ {
-    return 3
-  }
-
-  if unit == "T1" and span == "{spans.quarters(2026, 0)[0]}" { _ = tasks.sleep(8s) }
-  0
-}
-
 test "another simulator's counts are checked, and only its finished pieces' are added up"
     with scenarios {
   with_grid(() => {
@@ -1200,9 +1166,7 @@ fn run_with_folders(acts: [(Act, Str)]) -> CommandResult {
 
   run_while("--simulator blind -j 2", () => {
     scenarios.wait(100s)
-    for (act, name) in acts {
-      expect run_command("{act.name} grid/{name}", program: "meddler") == CommandResult {}
-    }
+    for (act, name) in acts { meddle(act, name) }
   })
 }
 
