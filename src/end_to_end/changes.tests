@@ -232,3 +232,41 @@ test "a unit that loses its single file doesn't go on with its folder" with scen
       .ends_with("failed: load/T2.csv changed during the batch\n")
   })
 }
+
+test "each unit's folder is checked by itself, in whichever quarter it changes" with scenarios {
+  ids = ["T1", "T2", "T3", "T4"]
+  with_grid(() => {
+    write_fleet(ids.map(id => unit_row(id)))
+    write_steady("weather/north/01.csv", 30)
+    for id in ids {
+      write_steady("load/{id}/01.csv", 50)
+      write_records("load/{id}/03.csv", [])
+    }
+
+    result = run_while("--simulator blind -j 4", () => {
+      scenarios.wait(100s)
+      write_steady("load/T1/02.csv", 50)
+      meddle(:add_a_row, "load/T1/03.csv")
+      for name in ["notes.txt", ".02.csv", "old.csv/02.csv"] { write_steady("load/T4/{name}", 50) }
+      scenarios.wait(100s)
+      write_steady("load/T2.csv", 50)
+      scenarios.wait(100s)
+      meddle(:remove_it, "load/T3/03.csv")
+    })
+
+    stdout = """
+      unit  hours lost  % of life
+      T1    incomplete
+      T2    incomplete
+      T3    incomplete
+      T4         4.000     0.0022
+
+      unit  piece                                      what happened
+      T1    2026-04-01T00:00:00Z/2026-07-01T00:00:00Z  failed: load/T1/02.csv changed during the batch
+      T2    2026-07-01T00:00:00Z/2026-10-01T00:00:00Z  failed: load/T2.csv changed during the batch
+      T3    2026-10-01T00:00:00Z/2027-01-01T00:00:00Z  failed: load/T3/03.csv changed during the batch
+
+      """
+    expect result == CommandResult { exit_code: 1, stdout }
+  })
+}

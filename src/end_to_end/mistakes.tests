@@ -148,3 +148,31 @@ test "gaps lists a repeated column only if it's read, and a note of two lines" w
     expect run_command("gaps grid --year 2026") == CommandResult { exit_code: 1, stdout }
   })
 }
+
+test "each file is refused for its first mistake" with scenarios {
+  loads = [
+    "time,load_mva,note\nnoon,50,\n2026-07-01T00:00:00Z,60,\"a\nb\"\n",
+    "time,load_mva,a,b\n\n2026-01-01T00:00:00Z,50,\",x\n2026-07-01T00:00:00Z,60,x,\"\n",
+    "time,load_mva,note\n2026-01-01T00:00:00Z,50,\"\n2026-07-01T00:00:00Z,60,x\n",
+    "time,load_mva,note\n2026-01-01T00:00:00Z,50,\"a\rb\"\n",
+    "time,load_mva, load_mva\n",
+    "\u{FEFF}\r\nq,time,load_mva,q\r\na,2026-01-01T00:00:00Z,50,b\r\na,2026-07-01T00:00:00Z,60\r\n",
+    "\u{FEFF}q,time,\"q\",load_mva,,\r\na,2026-01-01T00:00:00Z,b,50,,",
+  ]
+  with_grid(() => {
+    write_fleet(List.filled_by(loads.size, at => unit_row("T{at + 1}")))
+    write_steady("weather/north.csv", 30)
+    for at, text in loads { write_file("grid/load/T{at + 1}.csv", text) }
+    stdout = """
+      file         fill needed  gap
+      load/T1.csv        never  time: must be a date and time, such as 2026-01-02T03:04:05Z, on line 2
+      load/T2.csv        never  line 3: a cell has a line break in it
+      load/T3.csv        never  a quote isn't closed, on line 2
+      load/T4.csv        never  line 2: a cell has a line break in it
+      load/T5.csv        never  two columns have the same name, on line 1
+      load/T6.csv        never  a row has a different number of cells than the header, on line 4
+
+      """
+    expect run_command("gaps grid --year 2026") == CommandResult { exit_code: 1, stdout }
+  })
+}

@@ -176,3 +176,35 @@ test "a leap second comes before midnight, within a file or across two" with sce
     expect run_command("run grid --year 2015") == CommandResult { exit_code: 1, stdout }
   })
 }
+
+test "times have to rise within a leap second, and at the midnight after it" with scenarios {
+  with_grid(() => {
+    write_fleet(["T1", "T2", "T3", "T4"].map(id => unit_row(id)))
+    write_records("weather/north.csv", ["2015-01-01T00:00:00Z,30"])
+    write_records("load/T1.csv", [
+      "2015-01-01T00:00:00Z,50", "2015-06-30T23:59:60.2Z,90", "2015-06-30T18:59:60.7-05:00,60",
+    ])
+    write_records("load/T2.csv", [
+      "2015-01-01T00:00:00Z,50", "2015-06-30T23:59:60.5Z,60", "2015-07-01T00:00:00Z,-99",
+    ])
+    write_records("load/T3.csv", [
+      "2015-01-01T00:00:00Z,50", "2015-06-30T23:59:60Z,60", "2015-07-01T08:59:60+09:00,60",
+    ])
+    write_records("load/T4.csv", [
+      "2015-01-01T00:00:00Z,50", "2015-07-01T00:00:00Z,60", "2015-07-01T00:00:00Z,60",
+    ])
+    stdout = """
+      unit  hours lost  % of life
+      T1     46713.248    25.9518
+      T2     46713.248    25.9518
+      T3    incomplete
+      T4    incomplete
+
+      unit  piece                                      what happened
+      T3    2015-01-01T00:00:00Z/2015-04-01T00:00:00Z  failed: exit code 2: fleet-aging: load/T3.csv: line 4: the time isn't later than the one above it
+      T4    2015-01-01T00:00:00Z/2015-04-01T00:00:00Z  failed: exit code 2: fleet-aging: load/T4.csv: line 4: the time isn't later than the one above it
+
+      """
+    expect run_command("run grid --year 2015") == CommandResult { exit_code: 1, stdout }
+  })
+}

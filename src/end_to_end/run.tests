@@ -7,8 +7,8 @@ import ../main { complaint, with_grid }
 import ../protocol
 import ../spans { Span }
 import ./grid {
-  a_year, forty_mva, t1_row, twenty_mva, unit_row, write_fleet, write_records, write_steady,
-  write_two_units,
+  a_year, columns, forty_mva, t1_row, twenty_mva, unit_row, write_fleet, write_records,
+  write_steady, write_two_units,
 }
 
 test "a year at rated load costs a year of life" with scenarios {
@@ -35,6 +35,43 @@ test "records that begin at local midnight cover the local year" with scenarios 
     expect run_command("run grid --year 2026").stdout.count("incomplete") == 2
     expect run_command("run grid --year 2026 --utc-offset -05:00").stdout.count("8760.000") == 2
     expect run_command("run grid --year 2026 --utc-offset EST").exit_code == 2
+  })
+}
+
+test "each kind of cooling has its own total, over a leap year in local time" with scenarios {
+  with_grid(() => {
+    // The fleet is as a spreadsheet might save it.
+    rows: List<Text> = [
+      "D, w, odaf,50,55,25,4,180,5,600000",
+      "A, w, onan,50,55,25,4,180,5,600000",
+      ",,,,,,,,,",
+      "",
+      "C, w, ofaf,50,55,25,4,90,5,600000",
+      "B, w, onaf,50,55,25,4,180,5,600000",
+    ]
+    write_fleet(rows.map(row => "{row}\r"), header: "\u{FEFF}{columns}\r")
+    write_records("weather/w.csv", [
+      "2027-12-31T18:30:00Z,12", "2028-05-01T00:00:00Z,33.5", "2028-10-01T00:00:00Z,18",
+    ])
+    for id in ["A", "B", "C", "D"] {
+      write_records("load/{id}.csv", [
+        "2028-01-01T00:00:00+05:30,35", "2028-02-29T12:00:00+05:30,62",
+        "2028-03-01T06:00:00+05:30,35", "2028-06-30T22:00:00+05:30,-66",
+        "2028-07-01T03:00:00+05:30,40",
+      ])
+    }
+
+    stdout = """
+      unit  hours lost  % of life
+      D        497.279     0.2763
+      A        599.334     0.3330
+      C        637.474     0.3542
+      B        540.163     0.3001
+
+      No piece was split or failed.
+
+      """
+    expect run_command("run grid --year 2028 --utc-offset +05:30") == CommandResult { stdout }
   })
 }
 
@@ -110,6 +147,39 @@ test "a simulator that always hangs is halved down to a minute, and then fails" 
   })
 }
 
+test "each half that runs too long is listed, down to the minute that fails" with scenarios {
+  with_grid(() => {
+    write_fleet([unit_row("T1")])
+    Exec.register("stuck", exec.Script { steps: [:sleep(5s)] })
+    stdout = """
+      unit  hours lost  % of life
+      T1    incomplete
+
+      unit  piece                                      what happened
+      T1    2026-01-01T00:00:00Z/2026-04-01T00:00:00Z  split: ran too long
+      T1    2026-01-01T00:00:00Z/2026-02-15T00:00:00Z  split: ran too long
+      T1    2026-01-01T00:00:00Z/2026-01-23T12:00:00Z  split: ran too long
+      T1    2026-01-01T00:00:00Z/2026-01-12T06:00:00Z  split: ran too long
+      T1    2026-01-01T00:00:00Z/2026-01-06T15:00:00Z  split: ran too long
+      T1    2026-01-01T00:00:00Z/2026-01-03T19:30:00Z  split: ran too long
+      T1    2026-01-01T00:00:00Z/2026-01-02T09:45:00Z  split: ran too long
+      T1    2026-01-01T00:00:00Z/2026-01-01T16:52:00Z  split: ran too long
+      T1    2026-01-01T00:00:00Z/2026-01-01T08:26:00Z  split: ran too long
+      T1    2026-01-01T00:00:00Z/2026-01-01T04:13:00Z  split: ran too long
+      T1    2026-01-01T00:00:00Z/2026-01-01T02:06:00Z  split: ran too long
+      T1    2026-01-01T00:00:00Z/2026-01-01T01:03:00Z  split: ran too long
+      T1    2026-01-01T00:00:00Z/2026-01-01T00:31:00Z  split: ran too long
+      T1    2026-01-01T00:00:00Z/2026-01-01T00:15:00Z  split: ran too long
+      T1    2026-01-01T00:00:00Z/2026-01-01T00:07:00Z  split: ran too long
+      T1    2026-01-01T00:00:00Z/2026-01-01T00:03:00Z  split: ran too long
+      T1    2026-01-01T00:00:00Z/2026-01-01T00:01:00Z  failed: ran too long, and one minute can't be split
+
+      """
+    expect run_command("run grid --year 2026 --simulator stuck --time-limit 100ms")
+      == CommandResult { exit_code: 1, stdout }
+  })
+}
+
 test "without --time-limit, a piece is split after a minute" with scenarios {
   with_grid(() => {
     write_two_units()
@@ -151,6 +221,30 @@ test "a unit that fails is incomplete, and the others go on" with scenarios {
       """
     expect run_command("run grid --year 2026 -j 1") == CommandResult { exit_code: 1, stdout }
     expect Exec.calls.size == 6
+  })
+}
+
+test "a temperature out of range fails its unit, even if it's air from before the year"
+    with scenarios {
+  with_grid(() => {
+    write_fleet([unit_row("T1"), unit_row("T2", station: "v"), unit_row("T3")])
+    write_steady("weather/north.csv", 30)
+    write_records("weather/v.csv", ["2025-06-01T00:00:00Z,100.1", "2026-01-01T00:00:00Z,30"])
+    write_records("load/T1.csv", ["2026-01-01T00:00:00Z,50", "2026-08-10T15:00:00Z,150"])
+    write_steady("load/T2.csv", 50)
+    write_steady("load/T3.csv", 50)
+    stdout = """
+      unit  hours lost  % of life
+      T1    incomplete
+      T2    incomplete
+      T3      8760.000     4.8667
+
+      unit  piece                                      what happened
+      T1    2026-07-01T00:00:00Z/2026-10-01T00:00:00Z  failed: exit code 1: fleet-aging: a temperature leaves -100 to 300 C at 2026-08-10T16:09:00Z
+      T2    2026-01-01T00:00:00Z/2026-04-01T00:00:00Z  failed: exit code 2: fleet-aging: weather/v.csv: ambient_c: must be from -100 to 100, on line 2
+
+      """
+    expect run_command("run grid --year 2026") == CommandResult { exit_code: 1, stdout }
   })
 }
 

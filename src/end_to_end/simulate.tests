@@ -24,6 +24,19 @@ test "simulate starts from the temperatures that it's given" with scenarios {
   })
 }
 
+test "simulate takes any span, from below freezing, with a reading during a minute" with scenarios {
+  with_grid(() => {
+    write_fleet([unit_row("T1")])
+    write_records("load/T1.csv", ["2026-01-31T23:00:00Z,20", "2026-02-01T00:30:01Z,65"])
+    write_records("weather/north.csv", ["2026-01-01T00:00:00Z,-12.5"])
+    span = "2026-02-01T00:00:00Z/2026-02-01T01:30:00Z"
+    answer = `{"unit":"T1","span":"2026-02-01T00:00:00Z/2026-02-01T01:30:00Z",`
+      + `"oil_c":16.315892,"winding_c":54.356425,"loss_minutes":0.026853}`
+    expect run_command("simulate --unit=T1 --span={span} --oil-c=-5.25 --winding-c=3.000001 grid")
+      == CommandResult { stdout: "{answer}\n" }
+  })
+}
+
 test "simulate uses the unit's own rating, load and weather" with scenarios {
   with_grid(() => {
     write_two_units()
