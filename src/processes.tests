@@ -203,14 +203,26 @@ fn register_answers(unit: Str, from: spans.Minute, to: spans.Minute) {
   }
 }
 
+// A test gets only so many runs, which is too few for all of this batch's faults. So these two
+// divide the kinds between them.
+const delays: List<sim.FaultKind> = [:slow, :late_request]
+
+test "whichever processes are held up, a unit has its whole total or a failed piece" {
+  check_whole_or_failed(only: delays)
+}
+
 test "whichever processes die or hang, a unit has its whole total or a failed piece" {
+  check_whole_or_failed(except: delays)
+}
+
+fn check_whole_or_failed(only: [sim.FaultKind] = sim.FaultKind.all, except: [sim.FaultKind] = []) {
   units: Set<Text> = Set.of(["T1", "T2", "T3"])
   quarters = [Span { from: 0, to: 3 }, Span { from: 3, to: 7 }]
   for unit in units {
     for quarter in quarters { register_answers(unit, quarter.from, quarter.to) }
   }
 
-  chains = simulate(() => {
+  chains = simulate(only, except, work: () => {
     with Simulators = Processes.new("sim", grid(), 1m) { batch.run(units, quarters, 2) }
   }) catch _ {
     // The simulation also breaks calls of Simulators itself. Only that may end the batch early.
