@@ -36,7 +36,9 @@ fn slow() -> u8 {
 fn blind() -> u8 {
   wait_a_second_a_day()
   run = thermal.Run { end: Temperatures { oil_c: 50, winding_c: 60 }, loss: 60 }
-  Console.print(protocol.write_answer(option_value("--unit="), asked_span(), run))
+  Console.print(
+    protocol.write_answer(option_value("--unit="), asked_span(), run, is_filling: false)
+  )
   0
 }
 

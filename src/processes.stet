@@ -39,7 +39,7 @@ pub fn Processes.new(
   program: Setting,
   sources: Sources,
   time_limit: Duration,
-  fill_gaps: FillLimit? = none,
+  fill_gaps: FillLimit?,
 ) -> Processes {
   Processes {
     program,

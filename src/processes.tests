@@ -14,21 +14,26 @@ import ./thermal { Run, Temperatures }
 const hour = Span { from: 0, to: 60 }
 const job = Job { unit: "T1", piece: Piece { span: hour, start: none } }
 const result = Run { end: Temperatures { oil_c: 80, winding_c: 110 }, loss: 60 }
-const answer = protocol.write_answer("T1", hour, result)
+const answer = answer_for("T1", hour, result)
+
+fn answer_for(unit: Str, span: Span, run: Run) -> Text {
+  protocol.write_answer(unit, span, run, is_filling: false)
+}
 
 with Exec, Scripts = FakeExec.new(),
   Net = FakeStreams.new(),
   Fs, Disk, FileInfo, FileControl = FakeDisk.new()
 
-// The units that these tests run. None of their files is there unless a test writes it.
-fn grid() -> Sources {
+// The units that these tests run have none of their files, unless a test writes it.
+fn simulators(time_limit: Duration = 1m, fill_gaps: FillLimit? = none) -> Processes {
   units = ["T0", "T1", "T2", "T3", "T4", "-T 2"].map(id => fleet.unit_named(id, "north"))
-  Sources { folder: "grid", fleet_file: folder.snapshot("grid", "fleet.csv"), units }
+  sources = Sources { folder: "grid", fleet_file: folder.snapshot("grid", "fleet.csv"), units }
+  Processes.new("sim", sources, time_limit, fill_gaps)
 }
 
 // Starts the jobs at once, and returns them in the order that they end.
 fn run_all(jobs: [Job], time_limit: Duration = 1m) -> List<Ended> {
-  with Simulators = Processes.new("sim", grid(), time_limit) {
+  with Simulators = simulators(time_limit) {
     for each_job in jobs { expect Simulators.start(each_job) is :started }
     jobs.map(_ => {
       :ended(ended) = Simulators.wait() else panic("nothing interrupts it")
@@ -56,7 +61,7 @@ test "a simulator is told its unit, its span and any temperatures" {
 test "a simulator is told what to fill just before the folder" {
   Exec.register("sim", Script {})
   start = each(none, Temperatures { oil_c: 1, winding_c: 2 })
-  with Simulators = Processes.new("sim", grid(), 1m, fill_gaps: 90) {
+  with Simulators = simulators(fill_gaps: 90) {
     expect Simulators.start(Job { ..job, piece: Piece { span: hour, start } }) is :started
   }
 
@@ -94,7 +99,7 @@ test "each piece has the whole time limit, from its own start" {
   Exec.register("sim", Script { steps: [:sleep(1h)] }, ["--unit=T2"])
   Exec.register("sim", Script { steps: [:sleep(59s), :stdout(answer)] }, ["--unit=T1"])
   slow = Job { ..job, unit: "T2" }
-  with Simulators = Processes.new("sim", grid(), 1m) {
+  with Simulators = simulators() {
     expect Simulators.start(slow) is :started
     _ = tasks.sleep(30s)
     expect Simulators.start(job) is :started
@@ -105,7 +110,7 @@ test "each piece has the whole time limit, from its own start" {
 
 test "a wait that's canceled gives no outcome" {
   Exec.register("sim", Script { steps: [:stdout(answer), :sleep(1h)] })
-  with Simulators = Processes.new("sim", grid(), 1m) {
+  with Simulators = simulators() {
     expect Simulators.start(job) is :started
     _ = tasks.within(1s, () => Simulators.wait())
     expect Simulators.wait.calls[0].result is some(:canceled | :timed_out)
@@ -148,11 +153,11 @@ test "a simulator that can't start is a failed piece" {
 test "a piece doesn't fail because another is using the last open files" {
   other = Job { ..job, unit: "T2" }
   for unit in ["T1", "T2"] {
-    steps: List<exec.ScriptStep> = [:sleep(59s), :stdout(protocol.write_answer(unit, hour, result))]
+    steps: List<exec.ScriptStep> = [:sleep(59s), :stdout(answer_for(unit, hour, result))]
     Exec.register("sim", Script { steps }, ["--unit={unit}"])
   }
 
-  with Simulators = Processes.new("sim", grid(), 1m) {
+  with Simulators = simulators() {
     expect Simulators.start(job) is :started
     Exec.spawn.answer_next(:failed(:too_many))
     expect Simulators.start(other) is :started
@@ -162,7 +167,7 @@ test "a piece doesn't fail because another is using the last open files" {
 }
 
 test "a slow process doesn't hold up the others, and their output isn't mixed" {
-  other_answer = protocol.write_answer("T2", hour, result)
+  other_answer = answer_for("T2", hour, result)
   Exec.register("sim", Script { steps: [:stdout(answer[..20]), :sleep(1h)] }, ["--unit=T1"])
   Exec.register("sim", Script { steps: [:sleep(1s), :stdout(other_answer)] }, ["--unit=T2"])
   other = Job { ..job, unit: "T2" }
@@ -173,7 +178,7 @@ test "a slow process doesn't hold up the others, and their output isn't mixed" {
 test "answers that arrive in turns are each kept whole" {
   jobs = [0, 1, 2].map(number => Job { ..job, unit: "T{number}" })
   for number, each_job in jobs {
-    text = protocol.write_answer(each_job.unit, hour, Run { ..result, loss: thermal.Loss(number) })
+    text = answer_for(each_job.unit, hour, Run { ..result, loss: thermal.Loss(number) })
     steps: List<exec.ScriptStep> = [
       :stdout(text[..10]),
       :stderr("a warning\n"),
@@ -195,7 +200,7 @@ test "answers that arrive in turns are each kept whole" {
 // Each piece costs one minute of life for each of its minutes.
 fn register_answers(unit: Str, from: spans.Minute, to: spans.Minute) {
   span = Span { from, to }
-  text = protocol.write_answer(unit, span, Run { ..result, loss: thermal.Loss(to - from) })
+  text = answer_for(unit, span, Run { ..result, loss: thermal.Loss(to - from) })
   script = Script { steps: [:sleep(1s), :stdout(text)] }
   Exec.register("sim", script, ["--unit={unit}", "--span={span}"])
   if span.halves() is some((first, second)) {
@@ -223,7 +228,7 @@ fn check_whole_or_failed(only: [sim.FaultKind] = sim.FaultKind.all, except: [sim
   }
 
   chains = simulate(only, except, work: () => {
-    with Simulators = Processes.new("sim", grid(), 1m) { batch.run(units, quarters, 2) }
+    with Simulators = simulators() { batch.run(units, quarters, 2) }
   }) catch _ {
     // The simulation also breaks calls of Simulators itself. Only that may end the batch early.
     expect Simulators.start.calls.any(call => call.result is not some(:started))
@@ -284,7 +289,7 @@ fn run_in(small_system: SmallSystem, habits: [Habit], slots: Few) -> List<Chain>
     }
   }
 
-  with Exec = small_system, Simulators = Processes.new("sim", grid(), 1m) {
+  with Exec = small_system, Simulators = simulators() {
     batch.run(Set.of(units), two_quarters, slots).values()
   }
 }
@@ -317,7 +322,7 @@ test "after a change, a piece that crashes or runs too long is reported as usual
     (Script { steps: [:sleep(1h)] }, Outcome.too_slow),
   )
   Exec.register("sim", script)
-  with Simulators = Processes.new("sim", grid(), 1m) {
+  with Simulators = simulators() {
     expect Simulators.start(job) is :started
     Fs.write_file("grid/load/T1.csv", "new")
     expect Simulators.wait() == :ended(Ended { job, outcome })
@@ -328,7 +333,7 @@ test "the half of a first piece rests on the files as they were before the whole
   half = Job { ..job, piece: Piece { span: Span { from: 0, to: 30 }, start: none } }
   register_answers("T1", 0, 30)
   Exec.register("sim", Script { steps: [:sleep(1h)] }, ["--span={hour}"])
-  with Simulators = Processes.new("sim", grid(), 1m) {
+  with Simulators = simulators() {
     expect Simulators.start(job) is :started
     Fs.write_file("grid/load/T1.csv", "new")
     expect Simulators.wait() == :ended(Ended { job, outcome: :too_slow })
@@ -340,7 +345,7 @@ test "the half of a first piece rests on the files as they were before the whole
 test "a first piece that waits for room rests on the files as they are when it does start" {
   other = Job { ..job, unit: "T2" }
   for unit in ["T1", "T2"] { register_answers(unit, 0, 60) }
-  with Simulators = Processes.new("sim", grid(), 1m) {
+  with Simulators = simulators() {
     expect Simulators.start(other) is :started
     Exec.spawn.answer_next(:failed(:too_many))
     expect Simulators.start(job) is :started
@@ -353,7 +358,7 @@ test "a first piece that waits for room rests on the files as they are when it d
 test "a write that leaves a file's size and times alone is still a change" {
   register_answers("T1", 0, 60)
   Fs.files["grid/load/T1.csv"] = copy "50".bytes
-  with Simulators = Processes.new("sim", grid(), 1m) {
+  with Simulators = simulators() {
     expect Simulators.start(job) is :started
     Fs.files["grid/load/T1.csv"] = copy "60".bytes
     expect Simulators.wait() == :ended(Ended { job, outcome: load_changed })
@@ -423,7 +428,7 @@ test "a piece is stopped at its limit and not before, however busy the batch is 
     steps: List<exec.ScriptStep> = [
       :stderr(" ".repeat(pace.error_bytes)),
       :sleep(pace.time),
-      :stdout(protocol.write_answer(unit, hour, result)),
+      :stdout(answer_for(unit, hour, result)),
     ]
     Exec.register("sim", Script { steps }, ["--unit={unit}"])
   }

@@ -33,7 +33,7 @@ pub BadAnswer is Shown {
   }
 }
 
-pub fn write_answer(unit: Str, span: Span, run: Run, is_filling: Bool = false) -> Text {
+pub fn write_answer(unit: Str, span: Span, run: Run, is_filling: Bool) -> Text {
   Temperatures { oil_c, winding_c } = run.end
   answer = Answer { unit, span, oil_c, winding_c, loss_minutes: run.loss }
   if not is_filling { return json.encode(answer) }
@@ -43,7 +43,7 @@ pub fn write_answer(unit: Str, span: Span, run: Run, is_filling: Bool = false) -
   })
 }
 
-pub fn read_answer(unit: Str, span: Span, output: [u8], is_filling: Bool = false) -> Run {
+pub fn read_answer(unit: Str, span: Span, output: [u8], is_filling: Bool) -> Run {
   // It accepts just the answers to this question, and changes none of their numbers.
   claim if json.decode<Answer>(output) returns answer
       and answer.unit == unit

@@ -13,7 +13,7 @@ const loss_alignments: List<unicode.Align> = [:left, :right, :right, :right]
 const piece_heading: Row = ["unit", "piece", "what happened"]
 const no_trouble = "No piece was split or failed.\n"
 
-pub fn write(chains: Map<Text, Chain>, is_filling: Bool = false) -> Text {
+pub fn write(chains: Map<Text, Chain>, is_filling: Bool) -> Text {
   // The report is the two tables, with every one of their rows, and nothing else.
   spec loss_table = unicode.format_table(
     [loss_heading(is_filling)] + loss_rows(chains, is_filling),
@@ -47,7 +47,7 @@ fn loss_rows(chains: Map<Text, Chain>, is_filling: Bool) -> List<Row> {
   chains.map((unit, chain) => loss_row(unit, chain, is_filling))
 }
 
-fn loss_row(unit: Str, chain: Chain, is_filling: Bool = false) -> Row {
+fn loss_row(unit: Str, chain: Chain, is_filling: Bool) -> Row {
   claim shows_loss(result, unit, chain, is_filling)
 
   // The row of a unit with a failed piece has no number in it.

@@ -15,7 +15,7 @@ fn hour_with(outcomes: [Outcome]) -> Chain {
 test "losses are in hours, and in percent of a normal life" {
   chains: Map<Text, Chain> =
     Map.of_pairs([("T1", hour_with([finished(108_000)])), ("T2", hour_with([finished(1)]))])
-  expect write(chains) == """
+  expect write(chains, is_filling: false) == """
     unit  hours lost  % of life
     T1      1800.000     1.0000
     T2         0.017     0.0000
@@ -30,7 +30,7 @@ test "split and failed pieces are listed, and a failure leaves no number" {
     ("T1", hour_with([:too_slow, finished(30), finished(60)])),
     ("T2", hour_with([:too_slow, finished(30), :failed("exit code 7")])),
   ])
-  expect write(chains) == """
+  expect write(chains, is_filling: false) == """
     unit  hours lost  % of life
     T1         1.500     0.0008
     T2    incomplete
@@ -44,21 +44,28 @@ test "split and failed pieces are listed, and a failure leaves no number" {
 }
 
 test "a simulator's words can't forge a row" {
-  report = write(Map.of_pairs([("T1", hour_with([:failed("oops\nT1  5.000  0.0028")]))]))
+  report = write(
+    Map.of_pairs([("T1", hour_with([:failed("oops\nT1  5.000  0.0028")]))]),
+    is_filling: false,
+  )
   expect report.lines().size == 5
 }
 
 test "any total can be printed" (loss: Loss) {
-  expect not write(Map.of_pairs([("T1", hour_with([finished(loss)]))])).contains("incomplete")
+  expect not write(Map.of_pairs([("T1", hour_with([finished(loss)]))]), is_filling: false)
+    .contains("incomplete")
+}
+
+fn row_for(loss: Loss) -> Row {
+  loss_row("T1", hour_with([finished(loss)]), is_filling: false)
 }
 
 test "a tie is rounded to the even digit, and printed in full" {
-  expect loss_row("T1", hour_with([finished(0.03)])) == ["T1", "0.000", "0.0000"]
-  expect loss_row("T1", hour_with([finished(0.09)])) == ["T1", "0.002", "0.0000"]
-  expect loss_row("T1", hour_with([finished(5.4)])) == ["T1", "0.090", "0.0000"]
-  expect loss_row("T1", hour_with([finished(16.2)])) == ["T1", "0.270", "0.0002"]
-  expect loss_row("T1", hour_with([finished(9_000_000_000_000)]))
-    == ["T1", "150000000000.000", "83333333.3333"]
+  expect row_for(0.03) == ["T1", "0.000", "0.0000"]
+  expect row_for(0.09) == ["T1", "0.002", "0.0000"]
+  expect row_for(5.4) == ["T1", "0.090", "0.0000"]
+  expect row_for(16.2) == ["T1", "0.270", "0.0002"]
+  expect row_for(9_000_000_000_000) == ["T1", "150000000000.000", "83333333.3333"]
 }
 
 test "a unit's pieces are listed in the order that they ran, and units in the fleet's order" {
@@ -67,7 +74,7 @@ test "a unit's pieces are listed in the order that they ran, and units in the fl
     ("T5", hour_with([finished(1)])),
     ("T1", hour_with([:failed("no license")])),
   ])
-  expect write(chains) == """
+  expect write(chains, is_filling: false) == """
     unit  hours lost  % of life
     T9    incomplete
     T5         0.017     0.0000

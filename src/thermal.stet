@@ -18,7 +18,7 @@ pub type Loss = Millionths where it >= 0
 
 pub data Temperatures { oil_c: Celsius, winding_c: Celsius }
 pub data Run { end: Temperatures, loss: Loss, filled_minutes: Size = 0 }
-pub data Model { unit: Unit, load: Series, weather: Series, fill_gaps: FillLimit? = none }
+pub data Model { unit: Unit, load: Series, weather: Series, fill_gaps: FillLimit? }
 
 // What the transformer is under for one minute. `is_filled` is true if either value was filled.
 data Conditions { load_mva: F64, ambient_c: F64, is_filled: Bool }

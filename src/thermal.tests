@@ -25,7 +25,7 @@ fn hourly(values: [F64]) -> Series {
 }
 
 fn at_30_degrees(loads: [F64]) -> Model {
-  Model { unit, load: hourly(loads), weather: hourly(loads.map(_ => 30.0)) }
+  Model { unit, load: hourly(loads), weather: hourly(loads.map(_ => 30.0)), fill_gaps: none }
 }
 
 fn minutes(from: Minute, to: Minute) -> Span { Span { from, to } }
@@ -126,7 +126,7 @@ fn plain_loss(hours: [Hour], start: Temperatures) -> F64 {
 test "under changing load and weather, the loss is that of the plain equations" (hours: [Hour; 4]) {
   load = hourly(hours.map(hour => F64(hour.load_mva)))
   weather = hourly(hours.map(hour => F64(hour.air_c)))
-  loss = F64(Model { unit, load, weather }.run(minutes(0, 240), rated).loss)
+  loss = F64(Model { unit, load, weather, fill_gaps: none }.run(minutes(0, 240), rated).loss)
 
   // Each minute's loss is rounded by up to half a millionth. Its temperatures' roundings add up to
   // under 0.0001 degrees, and a degree changes the rate by less than 30%.

@@ -113,7 +113,7 @@ test "slow quarters are split, and the loss is that of one unbroken run" with sc
     year = spans.quarters(2026, 0)
     whole = Span { from: year[0].from, to: year[3].to }
     output = run_command("simulate grid --unit T1 --span {whole}").stdout
-    hours = F64(protocol.read_answer("T1", whole, output).loss) / 60.0
+    hours = F64(protocol.read_answer("T1", whole, output, is_filling: false).loss) / 60.0
 
     result = run_command("run grid --year 2026 --simulator slow --time-limit 91.5s")
     expect result.exit_code == 0
@@ -126,7 +126,7 @@ test "slow quarters are split, and the loss is that of one unbroken run" with sc
     // The piece from mid-August was told an unbroken run's temperatures, to the last digit.
     until_august = Span { ..whole, to: (year[2].from + year[2].to) / 2 }
     answer = run_command("simulate grid --unit T1 --span {until_august}").stdout
-    end = protocol.read_answer("T1", until_august, answer).end
+    end = protocol.read_answer("T1", until_august, answer, is_filling: false).end
     expect Exec.calls[4][3..6] == [
       "--span=2026-08-16T00:00:00Z/2026-10-01T00:00:00Z",
       "--oil-c={end.oil_c}",
