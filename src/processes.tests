@@ -4,9 +4,11 @@ import io
 import net
 import sim
 import system { FakeDisk }
+import tasks
 import unix { FileInfo }
-import ./chain { Chain }
+import ./chain { Chain, Outcome }
 import ./fleet
+import ./folder
 import ./protocol { Piece }
 import ./spans { Span }
 import ./thermal { Run, Temperatures }
