@@ -5,3 +5,4 @@ limits src/main.stet
   may read args
   may run $--simulator simulate *, /proc/self/exe simulate *
   only src/folder may use files
+  only src/inputs may use src/folder.read

@@ -12,9 +12,6 @@ import system { FileTime }
 import tasks
 import xxh
 import ./fleet { Unit }
-import ./gaps { FillLimit }
-import ./records { Rows, Series }
-import ./thermal { Model }
 
 // A file that's missing or wrong. `name` is as it's shown.
 pub data BadFile { name: Text, reason: Text }
@@ -30,65 +27,20 @@ pub fn load_stem(unit: Unit) -> Text { "load/{unit.id}" }
 
 pub fn weather_stem(unit: Unit) -> Text { "weather/{unit.station}" }
 
-// `name` is that of the single file or the folder that the readings came from.
-pub data Recorded { name: Text, series: Series }
+pub fn single_name(stem: Str) -> Text { "{stem}.csv" }
 
-pub fn read_units(folder: Path) -> List<Unit> {
-  claim if succeeds { fleet.has_distinct_ids(result) }
+// What a stem stands for. A subfolder has the names of its files that count, in reading order.
+pub type Found = single_file | subfolder(List<List<u8>>)
 
-  read(folder, fleet_name, text => fleet.parse(text))
-}
+// Fails only if the stem is a subfolder that can't be listed.
+pub fn find(folder: Path, stem: Str) -> Found {
+  claim last uses_subfolder(_, asked) returned is_used
+    and asked == stem
+    and if is_used { files_in(folder, stem) called } else { succeeds and result is :single_file }
+  claim every files_in returned names { succeeds and result == :subfolder(names) }
+  claim if succeeds and result is :subfolder(names) { names.is_sorted() }
 
-pub fn read_model(folder: Path, id: Str, fill_gaps: FillLimit?) -> Model {
-  // The model is never given a code for "no reading" as a load or a temperature.
-  spec usual = [-99.0, -99.9, -999.0, -9999.0]
-  claim if succeeds {
-    result.load.has_none_of(if result.unit.load_codes is some(own) { own.values } else { usual })
-      and result.weather.has_none_of(usual)
-  }
-
-  units = read_units(folder)
-  unit = units.first_where(unit => unit.id == id)
-    else fail BadFile { name: fleet_name, reason: "{id} isn't listed" }
-  load = read_load(folder, unit).series
-  Model { unit, load, weather: read_weather(folder, unit).series, fill_gaps }
-}
-
-pub fn read_load(folder: Path, unit: Unit) -> Recorded {
-  var rows = Rows.new()
-  name = read_each(folder, load_stem(unit), text => rows.add_load(text))
-  Recorded { name, series: rows.into_series(unit.load_codes) }
-}
-
-pub fn read_weather(folder: Path, unit: Unit) -> Recorded {
-  var rows = Rows.new()
-  name = read_each(folder, weather_stem(unit), text => rows.add_weather(text))
-  Recorded { name, series: rows.into_series() }
-}
-
-// Passes on the single file, or else each of the folder's, and returns the name that they go by.
-fn read_each<E: Shown>(folder: Path, stem: Str, add: fn(Str) fails E) -> Text {
-  // No file is left out, read twice or read out of turn.
-  claim before read(_, name, _) {
-    if last files_in returned names {
-      names.get(read.calls.size) == name
-    } else {
-      name == "{stem}.csv".bytes
-    }
-  }
-
-  claim if succeeds {
-    read.calls.size == if last files_in returned names { names.size } else { 1 }
-  }
-
-  if not uses_subfolder(folder, stem) {
-    single = "{stem}.csv"
-    read(folder, single, add)
-    return single
-  }
-
-  for name in files_in(folder, stem) { read(folder, name, add) }
-  stem
+  if uses_subfolder(folder, stem) { :subfolder(files_in(folder, stem)) } else { :single_file }
 }
 
 // A single file or a folder that's out of reach is taken to be there, so that reading it says why.
@@ -96,7 +48,7 @@ fn uses_subfolder(folder: Path, stem: Str) -> Bool {
   if stem.ends_with("/.") or stem.ends_with("/..") { return false }
 
   // A name that's invalid is too long for anything to have it, or leads around a loop of links.
-  has_single = io.exists(path_of(folder, "{stem}.csv")) catch e { e.reason is not :invalid }
+  has_single = io.exists(path_of(folder, single_name(stem))) catch e { e.reason is not :invalid }
   if has_single { return false }
   found = io.stat(path_of(folder, stem)) catch e { return e.reason is not :invalid }
   found?.kind == :folder
@@ -127,7 +79,8 @@ fn may_be_file(path: Path) -> Bool {
   found.kind == :file
 }
 
-fn read<T: Owned, E: Shown>(folder: Path, name: [u8], parse: fn(Str) -> T fails E) -> T {
+// Reads a file, and blames it for any mistake that `parse` finds.
+pub fn read<T: Owned, E: Shown>(folder: Path, name: [u8], parse: fn(Str) -> T fails E) -> T {
   text = io.read_text(path_of(folder, name)) catch e {
     fail BadFile { name: name.utf8_lossy(), reason: "{e.reason}" }
   }
@@ -177,24 +130,26 @@ pub fn snapshots(folder: Path, stem: Str) -> List<Snapshot> {
     result.first() == single and single.name == "{stem}.csv".bytes
   }
 
-  claim last uses_subfolder(_, asked) returned is_used
-    and asked == stem
-    and if is_used { files_in(folder, stem) called } else { result.size == 1 }
-  claim every files_in returned names {
-    result.size == 2 + names.size and every at, name in names { result[2 + at].name == name }
+  claim find(folder, stem) called
+  claim every find returned found {
+    if found is :subfolder(names) {
+      result.size == 2 + names.size and every at, name in names { result[2 + at].name == name }
+    } else {
+      result.size == 1
+    }
   }
 
-  single = snapshot(folder, "{stem}.csv")
-  if not uses_subfolder(folder, stem) { return [single] }
+  single = snapshot(folder, single_name(stem))
+
+  // As with a file, it isn't a mistake here if the folder is out of reach.
+  found = find(folder, stem) catch _ { :subfolder([]) }
+  :subfolder(names) = found else return [single]
 
   // A folder's own times move with the files that it ignores, so it's only stamped if it's a link.
   path = path_of(folder, stem)
   is_link = (file_details.metadata(path, follow: false) catch _ { none })?.kind == :link
   entry = if is_link { stamp(path, follow: false) } else { none }
   subfolder = Snapshot { name: stem.bytes, entry, target: none, checksum: none }
-
-  // As with a file, it isn't a mistake here if the folder is out of reach.
-  names = files_in(folder, stem) catch _ { [] }
   [single, subfolder] + names.map(name => snapshot(folder, name))
 }
 

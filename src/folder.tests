@@ -1,5 +1,6 @@
 import system { FakeDisk }
 import ./fleet
+import ./inputs
 import ./spans
 
 with Fs, Disk, FileInfo, FileControl = FakeDisk.new()
@@ -13,7 +14,8 @@ fn write_reading(name: [u8], minute: u8) {
 }
 
 fn loads_of(id: Str) -> List<F64> {
-  read_load("grid", fleet.unit_named(id, "north")).series.readings.map(reading => reading.value)
+  inputs.read_load("grid", fleet.unit_named(id, "north")).series.readings
+    .map(reading => reading.value)
 }
 
 test "a folder's files are read in the order of their names' bytes, even if those aren't UTF-8" {

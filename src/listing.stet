@@ -1,8 +1,9 @@
 // The output of `gaps`: every gap in the fleet's files, and every file that can't be read.
 import unicode
 import ./fleet { Unit }
-import ./folder { BadFile, Recorded }
+import ./folder { BadFile }
 import ./gaps { Gap }
+import ./inputs { Recorded }
 import ./spans { Span }
 
 pub type Finding = gap(file: Text, Gap) | bad_file(BadFile)
@@ -13,11 +14,11 @@ const heading: List<Text> = ["file", "fill needed", "gap"]
 pub fn survey(fleet_folder: Path, units: [Unit], year: Span) -> List<Finding> {
   var findings = Set<Finding>(), seen_weather = Set<(Text, Int)>()
   for unit in units {
-    findings.extend(in_records(unit, year, () => folder.read_load(fleet_folder, unit)))
+    findings.extend(in_records(unit, year, () => inputs.read_load(fleet_folder, unit)))
 
     // Units at one station have the same gaps in their weather, if their readings last as long.
     if not seen_weather.add((unit.station, unit.reading_minutes)) { continue }
-    findings.extend(in_records(unit, year, () => folder.read_weather(fleet_folder, unit)))
+    findings.extend(in_records(unit, year, () => inputs.read_weather(fleet_folder, unit)))
   }
 
   findings.keys().sorted_by(finding => finding.place())

@@ -8,6 +8,7 @@ import ./batch { Simulators }
 import ./chain { Chain }
 import ./folder
 import ./gaps { FillLimit }
+import ./inputs
 import ./listing
 import ./processes { Processes }
 import ./protocol
@@ -87,7 +88,7 @@ fn run_fleet(fleet_folder: Path, options: RunOptions) -> u8 {
   // There's one batch, of every unit in fleet.csv, over the year that was asked for.
   claim batch.run.calls.size <= 1
   claim before batch.run(ids, quarters, _) {
-    any folder.read_units(path) returned units {
+    any inputs.read_units(path) returned units {
       path == fleet_folder and ids.keys() == units.map(unit => unit.id)
     }
       and spans.read_utc_offset(options.utc_offset) is some(offset)
@@ -95,7 +96,7 @@ fn run_fleet(fleet_folder: Path, options: RunOptions) -> u8 {
   }
 
   // A change to fleet.csv can't slip in between reading it and noting how it was.
-  claim before folder.read_units(_) { folder.snapshot(fleet_folder, "fleet.csv") called }
+  claim before inputs.read_units(_) { folder.snapshot(fleet_folder, "fleet.csv") called }
 
   // The simulators fill just what was asked for, so the report has their counts if they fill
   // anything.
@@ -104,7 +105,7 @@ fn run_fleet(fleet_folder: Path, options: RunOptions) -> u8 {
   // Only a bad offset, fleet.csv or simulator keeps it from running.
   claim batch.run called
     or spans.read_utc_offset(options.utc_offset) is none
-    or folder.read_units failed _
+    or inputs.read_units failed _
     or exec.check_exists failed _
 
   // It exits with 0 only if every unit has a total, and the whole report was printed.
@@ -128,7 +129,7 @@ fn run_fleet(fleet_folder: Path, options: RunOptions) -> u8 {
 
   utc_offset = spans.read_utc_offset(options.utc_offset) else return refuse_offset()
   fleet_file = folder.snapshot(fleet_folder, folder.fleet_name)
-  units = folder.read_units(fleet_folder) catch e { return complain(exit_bad_input, "{e}") }
+  units = inputs.read_units(fleet_folder) catch e { return complain(exit_bad_input, "{e}") }
   program: Setting = options.simulator?.setting() else "/proc/self/exe"
   exec.check_exists("{program} simulate") catch e {
     return complain(exit_bad_input, "{program} can't be run: {e}")
@@ -161,7 +162,7 @@ spec fn is_complete(chains: Map<Text, Chain>) -> Bool {
 fn simulate_piece(fleet_folder: Path, options: SimulateOptions) -> u8 {
   // It exits with 0 only after it has printed the model's result for the piece that was asked for.
   claim if result == 0 {
-    any folder.read_model(path, id, _) returned model {
+    any inputs.read_model(path, id, _) returned model {
       path == fleet_folder
         and id == system.raw_name_bytes(options.unit).utf8_lossy()
         and model.fill_gaps == options.fill_gaps
@@ -174,7 +175,7 @@ fn simulate_piece(fleet_folder: Path, options: SimulateOptions) -> u8 {
   }
 
   unit = system.raw_name_bytes(options.unit).utf8_lossy()
-  model = folder.read_model(fleet_folder, unit, options.fill_gaps) catch e {
+  model = inputs.read_model(fleet_folder, unit, options.fill_gaps) catch e {
     return complain(exit_bad_input, "{e}")
   }
 
@@ -202,7 +203,7 @@ fn list_gaps(fleet_folder: Path, options: GapsOptions) -> u8 {
   }
 
   utc_offset = spans.read_utc_offset(options.utc_offset) else return refuse_offset()
-  units = folder.read_units(fleet_folder) catch e { return complain(exit_bad_input, "{e}") }
+  units = inputs.read_units(fleet_folder) catch e { return complain(exit_bad_input, "{e}") }
   quarters = spans.quarters(options.year, utc_offset)
   findings =
     listing.survey(fleet_folder, units, Span { from: quarters[0].from, to: quarters[3].to })
