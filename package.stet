@@ -6,3 +6,4 @@ limits src/main.stet
   may run $--simulator simulate *, /proc/self/exe simulate *
   only src/folder may use files
   only src/inputs may use src/folder.read
+  only src/changes may use src/folder.metadata, src/folder.checksum

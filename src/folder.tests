@@ -76,5 +76,5 @@ test "a file is no folder, and nor are the ids . and .." {
   for name in ["01.csv", "load/01.csv", "load/T1"] { write_reading(name, 1) }
   expect loads_of(id) fails BadFile { name, reason: "no such file or folder" }
     and name == "load/{id}.csv"
-  expect snapshots("grid", "load/{id}").size == 1
+  expect find("grid", "load/{id}") is :single_file
 }

@@ -6,6 +6,7 @@ import system
 import unix
 import ./batch { Simulators }
 import ./chain { Chain }
+import ./changes { Snapshot, Sources }
 import ./folder
 import ./gaps { FillLimit }
 import ./inputs
@@ -13,7 +14,6 @@ import ./listing
 import ./processes { Processes }
 import ./protocol
 import ./report
-import ./sources { Sources }
 import ./spans { Span }
 import ./thermal { Celsius, Temperatures }
 
@@ -96,7 +96,7 @@ fn run_fleet(fleet_folder: Path, options: RunOptions) -> u8 {
   }
 
   // A change to fleet.csv can't slip in between reading it and noting how it was.
-  claim before inputs.read_units(_) { folder.snapshot(fleet_folder, "fleet.csv") called }
+  claim before inputs.read_units(_) { Snapshot.of_file(fleet_folder, "fleet.csv") called }
 
   // The simulators fill just what was asked for, so the report has their counts if they fill
   // anything.
@@ -128,7 +128,7 @@ fn run_fleet(fleet_folder: Path, options: RunOptions) -> u8 {
   }
 
   utc_offset = spans.read_utc_offset(options.utc_offset) else return refuse_offset()
-  fleet_file = folder.snapshot(fleet_folder, folder.fleet_name)
+  fleet_file = Snapshot.of_file(fleet_folder, folder.fleet_name)
   units = inputs.read_units(fleet_folder) catch e { return complain(exit_bad_input, "{e}") }
   program: Setting = options.simulator?.setting() else "/proc/self/exe"
   exec.check_exists("{program} simulate") catch e {
@@ -143,7 +143,7 @@ fn run_fleet(fleet_folder: Path, options: RunOptions) -> u8 {
   }
 
   quarters = spans.quarters(options.year, utc_offset)
-  sources = Sources { folder: fleet_folder, fleet_file, units }
+  sources = Sources.new(fleet_folder, fleet_file, units)
   with Simulators = Processes.new(program, sources, options.time_limit, options.fill_gaps) {
     chains = batch.run(ids, quarters, options.jobs else Process.cpu_count()) catch _ {
       return complain(exit_incomplete, "the batch was interrupted")

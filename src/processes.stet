@@ -2,10 +2,9 @@
 import exec { any_argument }
 import system
 import ./batch { Ended, Job, Simulators }
-import ./folder { Snapshot }
+import ./changes { Sources }
 import ./gaps { FillLimit }
 import ./outcomes
-import ./sources { Sources }
 import ./started { Started, is_real }
 
 pub type Processes {
@@ -15,7 +14,6 @@ pub type Processes {
   fill_gaps: FillLimit?,
   waiting: List<Job> = [],  // The system has had no room for these yet.
   started: Started,
-  rests_on: Map<Text, List<Snapshot>> = Map(),  // It has each unit whose first piece has started.
 }
 
 pub fn Processes.new(
@@ -37,10 +35,10 @@ pub Processes is Simulators {
   fn wait(edit self) -> Simulators.wait {
     // An outcome is its own process's. But once that has finished, its unit's files are checked,
     // and it fails instead if one has changed.
-    claim before Sources.first_changed(_, id, files) {
+    claim before Sources.first_changed(sources, id) {
       last Started.next_exit returned some(exit)
         and id == exit.job.unit
-        and (old @rests_on).get(exit.job.unit) == files
+        and sources.rests_on.get(id) == (old @sources.rests_on).get(id)
     }
 
     claim if result is :ended(ended) {
@@ -70,8 +68,7 @@ pub Processes is Simulators {
     unit = exit.job.unit
     var outcome = outcomes.judge(exit, @fill_gaps is not none)
     if outcome is :finished(_)
-        and @started.watch_during(() => @sources.first_changed(unit, @rests_on[unit]))
-          is some(name) {
+        and @started.watch_during(() => @sources.first_changed(unit)) is some(name) {
       outcome = :failed("{name} changed during the batch")
     }
 
@@ -88,7 +85,7 @@ fn Processes.start_waiting(edit self) {
   claim every exit in @started.exits { is_real(exit, old @started) }
 
   // Once a unit has begun, it rests on the same snapshots, even if its first piece is split.
-  claim every unit, files in old @rests_on { @rests_on.get(unit) == files }
+  claim every unit, files in old @sources.rests_on { @sources.rests_on.get(unit) == files }
 
   // The simulator may be a script. In a tree, stopping it also stops whatever it started.
   options = exec.Start { output: :pipe, error: :pipe, group: :tree(0s) }
@@ -96,10 +93,10 @@ fn Processes.start_waiting(edit self) {
     invariant every job in old @waiting { @waiting.has(job) or @started.has(job) }
 
     unit = @waiting[0].unit
-    first_look = if @rests_on.has(unit) {
+    first_look = if @sources.rests_on.has(unit) {
       none
     } else {
-      @started.watch_during(() => @sources.snapshots(unit))
+      @started.watch_during(() => @sources.first_look(unit))
     }
 
     command = @command(@waiting[0])
@@ -108,7 +105,7 @@ fn Processes.start_waiting(edit self) {
     // The others may be using all the open files or processes, which isn't this job's fault.
     if child is :failed(cause) and cause.is_transient() and not @started.is_empty() { return }
 
-    if first_look is some(files) { @rests_on[unit] = files }
+    if first_look is some(files) { @sources.begin(unit, files) }
     @started.add(@waiting.remove(0), child, @time_limit)
   }
 }
@@ -122,5 +119,5 @@ fn Processes.command(self, job: Job) -> Command {
   if job.piece.start is some(start) { (oil, winding) = (["{start.oil_c}"], ["{start.winding_c}"]) }
   if @fill_gaps is some(minutes) { fill = ["{minutes}"] }
 
-  "{@program} simulate --unit={any_argument(unit)} --span={any_argument(span)} --oil-c={any_argument(oil)} --winding-c={any_argument(winding)} --fill-gaps={any_argument(fill)} {any_argument(@sources.folder)}"
+  "{@program} simulate --unit={any_argument(unit)} --span={any_argument(span)} --oil-c={any_argument(oil)} --winding-c={any_argument(winding)} --fill-gaps={any_argument(fill)} {any_argument(@sources.fleet_folder)}"
 }

@@ -7,8 +7,8 @@ import system { FakeDisk }
 import tasks
 import unix { FileInfo }
 import ./chain { Chain, Outcome }
+import ./changes { Snapshot }
 import ./fleet
-import ./folder
 import ./protocol { Piece }
 import ./spans { Span }
 import ./thermal { Run, Temperatures }
@@ -29,7 +29,7 @@ with Exec, Scripts = FakeExec.new(),
 // The units that these tests run have none of their files, unless a test writes it.
 fn simulators(time_limit: Duration = 1m, fill_gaps: FillLimit? = none) -> Processes {
   units = ["T0", "T1", "T2", "T3", "T4", "-T 2"].map(id => fleet.unit_named(id, "north"))
-  sources = Sources { folder: "grid", fleet_file: folder.snapshot("grid", "fleet.csv"), units }
+  sources = Sources.new("grid", Snapshot.of_file("grid", "fleet.csv"), units)
   Processes.new("sim", sources, time_limit, fill_gaps)
 }
 
