@@ -31,6 +31,11 @@ pub data Unit {
 
 Unit is csv.Csv
 
+const layout = tables.Layout {
+  optional_columns: ["reading_minutes", "load_codes"],
+  skips_blank_rows: true,
+}
+
 pub type Problem = no_units | repeated(Text)
 
 pub Problem is Shown {
@@ -56,12 +61,8 @@ pub fn parse(text: Str) -> List<Unit> {
   // No two units share an id, and so a row of the report.
   claim if succeeds { result.size > 0 and has_distinct_ids(result) }
 
-  options = csv.RecordOptions { allow_missing: ["reading_minutes", "load_codes"], trim_cells: true }
   var units = List<Unit>()
-  tables.each_row<Unit>(text, options, row => {
-    // A spreadsheet saves a blank row as just its commas.
-    if row.row.any(cell => not cell.is_empty()) { units.push(row.decode<Unit>(options)) }
-  })
+  tables.each_row<Unit>(text, layout, (unit, _) => units.push(unit))
 
   if units.is_empty() { fail Problem.no_units }
 

@@ -52,16 +52,10 @@ fn RowTime.is_after(self, other: RowTime) -> Bool {
   @moment > other.moment or (@moment == other.moment and @early < other.early)
 }
 
-data WrittenTime { time: Text }
-
-WrittenTime is csv.Csv
-
-const cell_options = csv.RecordOptions { trim_cells: true }
-
 // A leap second is parsed as the first second of the next day, so only its text tells them apart.
 fn time_of(row: csv.Reader, parsed: Moment) -> RowTime {
   midnight = parsed.round_down(24h)
-  if parsed - midnight < 1s and has_second_60(row.decode<WrittenTime>(cell_options).time) {
+  if parsed - midnight < 1s and has_second_60(tables.cell(row, "time")) {
     RowTime { moment: midnight, early: midnight + 1s - parsed }
   } else {
     RowTime { moment: parsed }
@@ -105,14 +99,14 @@ fn Rows.add<Row: csv.Csv + Owned>(edit self, text: Str, cells_of: fn(Row) -> (Mo
     every reading in @readings[count..] { may_follow(time, reading) }
   }
 
-  tables.each_row<Row>(text, cell_options, row => {
+  tables.each_row<Row>(text, tables.Layout {}, (record, row) => {
     invariant if old @latest is some(earlier) {
       @latest is some(now)
         and (now == earlier or now.is_after(earlier))
         and every reading in @readings[count..] { may_follow(earlier, reading) }
     }
 
-    (parsed, cell) = cells_of(row.decode<Row>(cell_options))
+    (parsed, cell) = cells_of(record)
     time = time_of(row, parsed)
     if @latest is some(previous) and not time.is_after(previous) {
       fail OutOfOrder { line: row.line }

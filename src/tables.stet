@@ -1,6 +1,12 @@
 // The layout of the fleet's CSV files: a header and then rows, each on one line.
 import csv
 
+// What a kind of file may have that another may not.
+pub data Layout {
+  optional_columns: [Str] = [],
+  skips_blank_rows: Bool = false,  // A spreadsheet saves a blank row as just its commas.
+}
+
 // A note of two lines can't be told from two ditto marks, which swallow the rows between them.
 pub data LineBreak { line: Int }
 
@@ -11,70 +17,123 @@ pub LineBreak is Shown {
 const line_ending = ascii_set("\r\n")
 const padding = ascii_set(" \t")
 
-// Passes on each row, once the header has been seen to have the columns of a `Row`.
-pub fn each_row<Row: csv.Csv + Owned, E>(
+// Passes on each row as a `Record`, with the reader that's at that row. The file is refused for the
+// first of the numbered checks that it fails.
+pub fn each_row<Record: csv.Csv + Owned, E>(
   text: Str,
-  options: csv.RecordOptions,
-  handle: fn(csv.Reader) fails E,
+  layout: Layout,
+  handle: fn(Record, csv.Reader) fails E,
 ) {
-  var header = csv.reader(text, ',')
-  _ = header.next()
-  check_one_line(header)
-  columns = csv.column_names<Row>()
-  edited = without_unread_repeats(text, header.row, columns)
-  readable: Str = edited else text
-  var rows = csv.named_reader(readable, ',')
+  options = csv.RecordOptions { allow_missing: layout.optional_columns, trim_cells: true }
 
-  // A reader only looks for the columns as it decodes a row, and there may be none.
-  _ = csv.decode<Row>(readable[..first_row(readable).1], ',', options)
-  has_quotes = text.has('"')  // Only a quoted cell can have a line break.
-  while next_row(edit rows, readable) {
-    if has_quotes { check_one_line(rows) }
-    handle(rows)
+  // 1. The header is valid CSV, on one line.
+  header = Header.read(text, csv.column_names<Record>())
+
+  // 2. It doesn't repeat a column that's read, or lack one.
+  header.check_columns<Record>(options)
+
+  edited = header.edited_file(text)
+  var rows = csv.named_reader(edited else text, ',')
+  has_quotes = text.has('"')  // Only a quoted cell can have a line break, and looking is slow.
+
+  // 3. Each row in turn is valid CSV, on one line, with a cell for each column.
+  while (rows.next() catch e { fail_on_row(text, e) }) {
+    if has_quotes { check_one_line(rows.row, rows.line) }
+    if layout.skips_blank_rows and rows.row.all(cell => cell.is_empty()) { continue }
+
+    // 4. Its cells are a valid record, and the caller accepts it.
+    handle(rows.decode<Record>(options), rows)
   }
 
-  // Nor does it refuse names that differ just in the spaces around them, until it decodes a row.
-  if columns.any(column => header.row.count(name => name.trim_chars(padding) == column) > 1) {
+  // 5. No column that's read is repeated with other spaces around its name. Decoding a row finds
+  // that in its own words, so this is left for a file with no rows.
+  if header.has_spaced_repeat {
     fail csv.ParseError { line: header.line, kind: :duplicate_column }
   }
 }
 
-// A reader refuses any repeated name but an empty one. So this returns the text with no name for
-// the repeats that aren't read, or none if it has no such repeat.
-fn without_unread_repeats(text: Str, names: [Text], columns: [Text]) -> Text? {
+// Returns the row's cell in a column that its record has, as it was written.
+pub fn cell(row: csv.Reader, column: Str) -> Str {
+  at = row.names.find_where(name => name.trim_chars(padding) == column)
+    else panic("the header has every column of the record")
+  row.row[at]
+}
+
+type Header {
+  line: Size,
+  text: Text,  // The file up to the header's end, as it's given to a reader.
+  end: Size,   // Where the rest begins, in the file as it was written.
+  has_spaced_repeat: Bool,
+}
+
+fn Header.read(file: Str, columns: [Text]) -> Header {
+  var reader = csv.reader(file, ',')
+  _ = reader.next()
+  check_one_line(reader.row, reader.line)
+
+  // It's the first line that isn't empty, after any byte-order mark.
+  start = file.skip(file.size - file.trim_prefix("\u{FEFF}").size, line_ending)
+  end = if file[start..].find('\n') is some(length) { start + length + 1 } else { file.size }
+
+  names = without_unread_repeats(reader.row, columns)
+  Header {
+    line: reader.line,
+    text: if names == reader.row { file[..end] } else { file[..start] + as_line(names) },
+    end,
+    has_spaced_repeat: columns.any(column => {
+      names.count(name => name.trim_chars(padding) == column) > 1
+    }),
+  }
+}
+
+// A reader refuses any repeated name but an empty one, so a repeat that isn't read loses its name.
+fn without_unread_repeats(names: [Text], columns: [Text]) -> List<Text> {
   var seen = Set<Text>(), kept = List<Text>()
   for name in names {
     kept.push(if seen.add(name) or columns.has(name.trim_chars(padding)) { name } else { "" })
   }
 
-  if kept == names { return none }
-  var header = csv.Writer.for_programs(',')
-  header.write_row(kept)
-  (start, end) = first_row(text)
-  text[..start] + header.take_text() + text[end..]
+  kept
 }
 
-fn next_row(edit rows: csv.Reader, text: Str) -> Bool {
-  rows.next() catch e {
-    // Ditto marks in different columns leave a row of the wrong length, which only a reader with no
-    // header will show.
-    if e.kind is :wrong_cell_count {
-      var plain = csv.reader(text, ',')
-      while plain.line < e.line and (plain.next() catch _ { false }) { check_one_line(plain) }
-    }
+fn as_line(cells: [Text]) -> Text {
+  var writer = csv.Writer.for_programs(',')
+  writer.write_row(cells)
+  writer.take_text()
+}
 
-    fail e
+// A reader doesn't look for the columns until it decodes a row, and there may be none. `decode`
+// does, and its reason also lists the names that it didn't know.
+fn Header.check_columns<Record: csv.Csv + Owned>(self, options: csv.RecordOptions) {
+  _ = csv.decode<Record>(@text, ',', options)
+}
+
+// Returns the file with this header, or none if that's how it was written, which saves a copy.
+fn Header.edited_file(self, file: Str) -> Text? {
+  if @text == file[..@end] { none } else { @text + file[@end..] }
+}
+
+// Ditto marks in different columns also leave a row of the wrong length, but the line break is the
+// better reason.
+fn fail_on_row(file: Str, mistake: csv.ParseError) -> never {
+  if mistake.kind is :wrong_cell_count and cells_at(file, mistake.line) is some(cells) {
+    check_one_line(cells, mistake.line)
   }
+
+  fail mistake
 }
 
-fn check_one_line(rows: csv.Reader) {
-  if rows.row.any(cell => cell.find_in(line_ending) is not none) {
-    fail LineBreak { line: rows.line }
-  }
+// Returns the row that begins on this line, however long it is, or none if it isn't valid CSV.
+fn cells_at(file: Str, line: Size) -> List<Text>? {
+  var rest = file
+  for _ in 1..line { rest = try rest.cut('\n').1 }
+
+  // Unlike `csv.reader`, this doesn't skip a line that's just a byte-order mark.
+  var reader = csv.reader_with_blank_lines(rest, ',')
+  _ = reader.next() catch _ { return none }
+  reader.row
 }
 
-// Where the first line that isn't empty begins, and where it ends, after any line ending.
-fn first_row(text: Str) -> (Size, Size) {
-  start = text.skip(text.size - text.trim_prefix("\u{FEFF}").size, line_ending)
-  (start, if text[start..].find('\n') is some(length) { start + length + 1 } else { text.size })
+fn check_one_line(cells: [Text], line: Int) {
+  if cells.any(cell => cell.find_in(line_ending) is not none) { fail LineBreak { line } }
 }

@@ -95,6 +95,7 @@ test "an earlier mistake comes before a line break" {
   (row, reason) = each(
     ("noon,1,", "time: must be a date and time, such as 2026-01-02T03:04:05Z, on line 2"),
     (Kind.load.row(1), "a row has a different number of cells than the header, on line 2"),
+    ("\u{FEFF}", "a row has a different number of cells than the header, on line 2"),
     (`noon,1,,6"`, "a row has a different number of cells than the header, on line 2"),
   )
   expect Kind.load.read("time,load_mva,note\n{row}\n{Kind.load.row(2)},\"a\nb\"\n")
