@@ -1,6 +1,6 @@
 // The list of transformers and their ratings, as fleet.csv gives it.
 import csv
-import ./records { Codes }
+import ./codes { Codes }
 import ./tables
 
 // The exponents n and m of IEEE C57.91, for each kind of cooling.

@@ -2,7 +2,8 @@
 import ./fleet { Unit }
 import ./folder { BadFile }
 import ./gaps { FillLimit }
-import ./records { Rows, Series }
+import ./record_rows { Rows }
+import ./records { Series }
 import ./thermal { Model }
 
 // `name` is that of the single file or the folder that the readings came from.

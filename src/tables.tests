@@ -1,5 +1,5 @@
 import ./fleet
-import ./records { Rows }
+import ./record_rows { Rows }
 import ./spans
 
 const fleet_header: Text = "{fleet.header},reading_minutes,load_codes"
