@@ -1,5 +1,5 @@
-// Gaps in a file's records: unbroken runs of minutes that no reading covers, and the straight
-// lines that fill the short ones.
+// Gaps in a unit's load or a station's weather: unbroken runs of minutes that no reading covers,
+// and the straight lines that fill the short ones.
 import ./fleet { Minutes }
 import ./records { Reading, Series }
 import ./spans { Minute, Span }
@@ -64,7 +64,7 @@ pub spec fn is_filled_as_listed(gap: Gap, series: Series, reading_minutes: Minut
 // True if the minute starts before the reading at this position. One past the last is after them
 // all.
 spec fn is_before(series: Series, at: Int, minute: Int) -> Bool {
-  at >= series.readings.size or (at >= 0 and minute < first_minute(series.readings[at]))
+  at >= series.readings.size or (at >= 0 and minute < first_covered_minute(series.readings[at]))
 }
 
 // The gap just before the reading at `next`, if it touches the year. One past the last reading
@@ -89,10 +89,10 @@ fn gap_before(series: Series, next: Size, reading_minutes: Minutes, year: Span) 
   before = series.readings.get(next - 1)
   after = series.readings.get(next)
   var from: Int = year.from, to: Int = year.to
-  if after is some(following) { to = min(to, first_minute(following)) }
+  if after is some(following) { to = min(to, first_covered_minute(following)) }
   if before is some(previous) {
-    if to - first_minute(previous) <= reading_minutes { return none }
-    from = max(from, first_minute(previous) + reading_minutes)
+    if to - first_covered_minute(previous) <= reading_minutes { return none }
+    from = max(from, first_covered_minute(previous) + reading_minutes)
   }
 
   if from >= to { return none }
@@ -129,10 +129,10 @@ pub fn line_across(
   next = series.readings.partition_point(reading => reading.time <= spans.start_of(minute))
   before = try series.readings.get(next - 1)
   after = try series.readings.get(next)
-  if minute - first_minute(before) < reading_minutes { return none }
+  if minute - first_covered_minute(before) < reading_minutes { return none }
   if (try fill_needed(before, after, reading_minutes)) > longest { return none }
-  prove not is_missing(series, reading_minutes, first_minute(before) + reading_minutes - 1)
-  prove not is_missing(series, reading_minutes, first_minute(after))
+  prove not is_missing(series, reading_minutes, first_covered_minute(before) + reading_minutes - 1)
+  prove not is_missing(series, reading_minutes, first_covered_minute(after))
   Line { before, after }
 }
 
@@ -163,8 +163,8 @@ pub fn Line.between_sizes(self) -> Line {
 }
 
 fn fill_needed(before: Reading?, after: Reading?, reading_minutes: Minutes) -> Int? {
-  first_minute(try after) - first_minute(try before) - reading_minutes
+  first_covered_minute(try after) - first_covered_minute(try before) - reading_minutes
 }
 
 // A reading that's taken during a minute first covers the next one.
-fn first_minute(reading: Reading) -> Int { reading.time.micros().ceil_div(60_000_000) }
+fn first_covered_minute(reading: Reading) -> Int { reading.time.micros().ceil_div(60_000_000) }

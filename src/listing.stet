@@ -1,4 +1,4 @@
-// The output of `gaps`: every gap in the fleet's files, and every file that can't be read.
+// The output of `gaps`: every gap in the fleet's records, and every file that can't be read.
 import unicode
 import ./fleet { Unit }
 import ./folder { BadFile }
@@ -6,7 +6,7 @@ import ./gaps { Gap }
 import ./inputs { Recorded }
 import ./spans { Span }
 
-pub type Finding = gap(file: Text, Gap) | bad_file(BadFile)
+pub type Finding = gap(name: Text, Gap) | bad_file(BadFile)
 
 const heading: List<Text> = ["file", "fill needed", "gap"]
 
@@ -33,7 +33,7 @@ fn in_records(unit: Unit, year: Span, read: fn() -> Recorded fails BadFile) -> L
 // just one.
 fn Finding.place(self) -> (Str, Int, Int) {
   match self {
-    :gap(file, gap) => (file, gap.span.from, gap.fill_needed else Int.max_value())
+    :gap(name, gap) => (name, gap.span.from, gap.fill_needed else Int.max_value())
     :bad_file(file) => (file.name, 0, 0)
   }
 }
@@ -45,8 +45,8 @@ pub fn write(findings: [Finding]) -> Text {
 
 fn Finding.row(self) -> List<Text> {
   match self {
-    :gap(file, Gap { span, fill_needed: some(minutes) }) => [file, "{minutes}", "{span}"]
-    :gap(file, Gap { span, fill_needed: none }) => [file, "never", "{span}"]
+    :gap(name, Gap { span, fill_needed: some(minutes) }) => [name, "{minutes}", "{span}"]
+    :gap(name, Gap { span, fill_needed: none }) => [name, "never", "{span}"]
     :bad_file(file) => [file.name, "never", file.reason]
   }
 }

@@ -62,7 +62,11 @@ SimulateOptions is cli.Cli {
 
 GapsOptions is cli.Cli { utc_offset as "--utc-offset OFFSET" }
 
+// Each command has its own meaning for 1.
 const exit_incomplete: u8 = 1
+const exit_piece_failed: u8 = 1
+const exit_gaps_found: u8 = 1
+
 const exit_bad_input: u8 = 2
 const exit_output_lost: u8 = 3
 
@@ -179,7 +183,10 @@ fn simulate_piece(fleet_folder: Path, options: SimulateOptions) -> u8 {
     return complain(exit_bad_input, "{e}")
   }
 
-  run = model.run(options.span, options.start()) catch e { return complain(exit_incomplete, "{e}") }
+  run = model.run(options.span, options.start()) catch e {
+    return complain(exit_piece_failed, "{e}")
+  }
+
   print_and_exit(
     0,
     protocol.write_answer(unit, options.span, run, options.fill_gaps is not none) + "\n",
@@ -207,7 +214,7 @@ fn list_gaps(fleet_folder: Path, options: GapsOptions) -> u8 {
   quarters = spans.quarters(options.year, utc_offset)
   findings =
     listing.survey(fleet_folder, units, Span { from: quarters[0].from, to: quarters[3].to })
-  print_and_exit(if findings.is_empty() { 0 } else { exit_incomplete }, listing.write(findings))
+  print_and_exit(if findings.is_empty() { 0 } else { exit_gaps_found }, listing.write(findings))
 }
 
 fn refuse_offset() -> u8 {

@@ -44,14 +44,14 @@ fn Rows.add<Row: csv.Csv + Owned>(edit self, text: Str, cells_of: fn(Row) -> (Mo
   spec count = (old @readings).size
   claim @readings.size >= count and identical(@readings[..count], (old @readings)[..])
   claim if old @latest is some(time) {
-    every reading in @readings[count..] { may_follow(time, reading) }
+    every reading in @readings[count..] { is_taken_after(time, reading) }
   }
 
   tables.each_row<Row>(text, tables.Layout {}, (record, row) => {
     invariant if old @latest is some(earlier) {
       @latest is some(now)
         and (now == earlier or now.is_after(earlier))
-        and every reading in @readings[count..] { may_follow(earlier, reading) }
+        and every reading in @readings[count..] { is_taken_after(earlier, reading) }
     }
 
     (parsed, cell) = cells_of(record)
@@ -66,7 +66,7 @@ fn Rows.add<Row: csv.Csv + Owned>(edit self, text: Str, cells_of: fn(Row) -> (Mo
 }
 
 // Only after a row in a leap second may a reading have that row's time.
-spec fn may_follow(row: RowTime, reading: Reading) -> Bool {
+spec fn is_taken_after(row: RowTime, reading: Reading) -> Bool {
   reading.time > row.moment or (reading.time == row.moment and row.early > 0s)
 }
 

@@ -2,9 +2,9 @@ import ./gaps
 import ./record_rows { Cell, FewMinutes, OutOfOrder, Rows, header }
 import ./records { Series }
 
-// Times around the leap second that ended June 2015, in their true order. `first_minute` is the
-// first that begins at or after the time, counted from midnight.
-table Tick      | clock: Str     | first_minute: Int {
+// Times around the leap second that ended June 2015, in their true order. `first_covered` is the
+// first minute that begins at or after the time, counted from midnight.
+table Tick      | clock: Str     | first_covered: Int {
   earlier       | "57:00"        | -3
   second_before | "59:59"        | 0
   just_before   | "59:59.999999" | 0
@@ -66,11 +66,11 @@ test "around a leap second, a minute has the latest reading, or a line between t
   real = logged.filter(((_, entry)) => entry.cell.value is not none).map(((tick, _)) => tick)
   midnight = Moment.from_seconds(1_435_708_800)
   for offset in -4..11 {
-    latest = real.last_where(tick => tick.first_minute <= offset)
-    next = real.first_where(tick => tick.first_minute > offset)
+    latest = real.last_where(tick => tick.first_covered <= offset)
+    next = real.first_where(tick => tick.first_covered > offset)
     moment = midnight + 1m * offset
     line = gaps.line_across(series, lifetime, moment.seconds() / 60, 60)
-    if latest is some(tick) and offset - tick.first_minute < lifetime {
+    if latest is some(tick) and offset - tick.first_covered < lifetime {
       expect series.at(moment, 1m * lifetime) == F64(Int(tick)) and line is none
     } else {
       expect series.at(moment, 1m * lifetime) is none

@@ -81,11 +81,11 @@ pub fn quarters(year: Year, utc_offset: time.Offset) -> List<Span> {
   claim result[0].from + utc_offset == time.Date { year, month: 1, day: 1 }.day_number() * 24 * 60
   claim result[3].to - result[0].from == (365 + leap_days) * 24 * 60
 
-  january = first_minute(year, 1, utc_offset)
-  april = first_minute(year, 4, utc_offset)
-  july = first_minute(year, 7, utc_offset)
-  october = first_minute(year, 10, utc_offset)
-  next_january = first_minute(year + 1, 1, utc_offset)
+  january = start_of_month(year, 1, utc_offset)
+  april = start_of_month(year, 4, utc_offset)
+  july = start_of_month(year, 7, utc_offset)
+  october = start_of_month(year, 10, utc_offset)
+  next_january = start_of_month(year + 1, 1, utc_offset)
   [
     Span { from: january, to: april },
     Span { from: april, to: july },
@@ -94,6 +94,6 @@ pub fn quarters(year: Year, utc_offset: time.Offset) -> List<Span> {
   ]
 }
 
-fn first_minute(year: time.Year, month: time.Month, utc_offset: time.Offset) -> Minute {
+fn start_of_month(year: time.Year, month: time.Month, utc_offset: time.Offset) -> Minute {
   time.Date { year, month, day: 1 }.day_number() * 24 * 60 - utc_offset
 }

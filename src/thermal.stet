@@ -45,7 +45,8 @@ pub fn Model.run(self, span: Span, start: Temperatures?) -> Run {
       and exact.filled_minutes == result.filled_minutes
   }
 
-  // It counts each minute in which a file had no reading, once, and no other minute.
+  // It counts each minute in which the load or the weather had no reading, once, and no other
+  // minute.
   claim if succeeds {
     result.filled_minutes == range_list(span.from, span.to).count(minute => @lacks_reading(minute))
   }
