@@ -25,8 +25,10 @@ pub type Rows {
   readings: List<Reading> = [],
   latest: RowTime? = none,  // The last row's time, even if its value was blank.
 }
-  // Whichever files they came from, the readings are in order.
-  claim every at in 1..@readings.size { @readings[at - 1].time <= @readings[at].time }
+  // Whichever files they came from, the readings are in order, and share a time only at a midnight.
+  claim every at in 1..@readings.size {
+    records.may_precede(@readings[at - 1].time, @readings[at].time)
+  }
   claim every reading in @readings { @latest is some(time) and reading.time <= time.moment }
 
 pub fn Rows.new() -> Rows { Rows {} }

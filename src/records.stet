@@ -2,9 +2,16 @@
 
 pub data Reading { time: Moment, value: F64 }
 
-// The readings are in the order that they were taken. Any in a leap second have midnight's time.
+// The readings are in the order that they were taken. Any in a leap second have midnight's time, so
+// that's the only time that two can share.
 pub data Series { readings: List<Reading> }
-  where every at in 1..readings.size { readings[at - 1].time <= readings[at].time }
+  where every at in 1..readings.size { may_precede(readings[at - 1].time, readings[at].time) }
+
+pub fn may_precede(earlier: Moment, later: Moment) -> Bool {
+  earlier < later or (earlier == later and is_midnight(later))
+}
+
+pub fn is_midnight(moment: Moment) -> Bool { moment.micros() % 24h.micros() == 0 }
 
 // A row with a code is no reading. The others keep their own times, so none of them lasts longer.
 pub fn Series.without(self, codes: [F64]) -> Series {
