@@ -7,6 +7,7 @@ import sys
 from datetime import datetime, timedelta
 from pathlib import Path
 
+FLEET_HEADER = "id,station,cooling,rated_mva,oil_rise_c,winding_rise_c,loss_ratio,oil_minutes,winding_minutes"
 MINUTES_IN_YEAR = 365 * 24 * 60
 STATIONS = {"coast": 14, "valley": 19}  # Each one's mean temperature.
 COOLING = ["onan", "onaf", "ofaf", "odaf"]
@@ -48,8 +49,7 @@ def make_fleet(folder, units, load_step=15):
         rows = (f"{time},{peak_mva * share:.2f}" for time, share in demand)
         save(folder / "load" / f"T{number}.csv", "time,load_mva", rows)
 
-    header = "id,station,cooling,rated_mva,oil_rise_c,winding_rise_c,loss_ratio,oil_minutes,winding_minutes"
-    save(folder / "fleet.csv", header, fleet)
+    save(folder / "fleet.csv", FLEET_HEADER, fleet)
 
 
 if __name__ == "__main__":

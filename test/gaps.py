@@ -1,27 +1,15 @@
 #!/usr/bin/env python3
 """Runs the built program, $PROGRAM, on a year of records with holes, against a plain model."""
-import csv
 import itertools
-import math
-import os
 import random
-import subprocess
-import sys
 from datetime import datetime, timedelta
 from pathlib import Path
 
-sys.path.insert(0, str(Path(__file__).resolve().parent.parent / "sample"))
-from make_fleet import MINUTES_IN_YEAR, make_fleet, save
+from harness import MINUTES_IN_YEAR, make_fleet, program, read_csv, save, save_simulator
+from plain_model import agrees, plain_hours
 
 UNITS = 60
 START = datetime(2026, 1, 1)
-EXPONENTS = {"onan": (0.8, 0.8), "onaf": (0.9, 0.8), "ofaf": (0.9, 0.8), "odaf": (1, 1)}
-
-
-def program(command, *options):
-    arguments = [os.environ["PROGRAM"], command, "grid", "--year", "2026", *map(str, options)]
-    done = subprocess.run(arguments, stdout=subprocess.PIPE, text=True)
-    return done.returncode, [line.split() for line in done.stdout.splitlines()[1:]]
 
 
 def make_holes(path, rows_per_hour, rng):
@@ -66,24 +54,6 @@ def plain_rows(name, minutes):
     return rows
 
 
-def plain_hours(unit, loads, airs):
-    """The standard's equations in floats, with no pieces and no rounding."""
-    n, m = EXPONENTS[unit["cooling"]]
-    ratio = float(unit["loss_ratio"])
-    oil = rise = None
-    minutes_lost = 0
-    for (load, _), (air, _) in zip(loads, airs):
-        k = abs(load) / float(unit["rated_mva"])
-        steady_oil = air + float(unit["oil_rise_c"]) * ((k * k * ratio + 1) / (ratio + 1)) ** n
-        steady_rise = float(unit["winding_rise_c"]) * k ** (2 * m)
-        if oil is None:
-            oil, rise = steady_oil, steady_rise
-        oil += (steady_oil - oil) * (1 - math.exp(-1 / float(unit["oil_minutes"])))
-        rise += (steady_rise - rise) * (1 - math.exp(-1 / float(unit["winding_minutes"])))
-        minutes_lost += math.exp(15000 / 383 - 15000 / (oil + rise + 273))
-    return minutes_lost / 60
-
-
 make_fleet(Path("grid"), UNITS)
 rng = random.Random(1)
 readings = {}
@@ -92,36 +62,34 @@ for kind, rows_per_hour in [("load", 4), ("weather", 1)]:
         readings[f"{kind}/{path.name}"] = make_holes(path, rows_per_hour, rng)
 
 # Every gap is listed, and the longest one's length is just enough to give every unit a total.
-code, listed = program("gaps")
-assert code == 1 and [row[0] for row in listed] == sorted(list(readings) * 5), listed
-longest = max(int(row[1]) for row in listed)
-code, report = program("run", "--fill-gaps", longest)
-assert code == 0, report
+gaps = program("gaps", "grid")
+assert gaps.code == 1 and [row[0] for row in gaps.rows] == sorted(list(readings) * 5), gaps
+longest = max(int(row[1]) for row in gaps.rows)
+report = program("run", "grid", "--fill-gaps", longest)
+assert report.code == 0 and len(report.rows) == UNITS, report
 
-with open("grid/fleet.csv", newline="") as file:
-    fleet = list(csv.DictReader(file))
+fleet = read_csv("grid/fleet.csv")
 files = [(f"load/{unit['id']}.csv", f"weather/{unit['station']}.csv") for unit in fleet]
 
 # With a minute less, just the units that have such a gap lose their totals.
-unfilled = {row[0] for row in listed if int(row[1]) == longest}
-expected = [[row[0], "incomplete"] if unfilled & set(names) else row for row, names in zip(report, files)]
-code, short = program("run", "--fill-gaps", longest - 1)
-assert code == 1 and short[:UNITS] == expected, short
+unfilled = {row[0] for row in gaps.rows if int(row[1]) == longest}
+expected = [[row[0], "incomplete"] if unfilled & set(names) else row for row, names in zip(report.rows, files)]
+short = program("run", "grid", "--fill-gaps", longest - 1)
+assert short.code == 1 and short.rows == expected, short
 
-# The report rounds to 0.001 hours, and the model's own rounding stays under a part in a million.
-for unit, (load, weather), row in zip(fleet[:4], files, report):
+# The first few units have the plain model's gaps, filled minutes and totals.
+for unit, (load, weather), row in zip(fleet[:4], files, report.rows):
     loads, airs = plain_minutes(readings[load], abs), plain_minutes(readings[weather], float)
-    assert [gap for gap in listed if gap[0] in (load, weather)] == plain_rows(load, loads) + plain_rows(weather, airs)
+    assert [gap for gap in gaps.rows if gap[0] in (load, weather)] == plain_rows(load, loads) + plain_rows(weather, airs)
     assert int(row[3]) == sum(a or b for (_, a), (_, b) in zip(loads, airs)), row
-    hours = plain_hours(unit, loads, airs)
-    assert abs(float(row[1]) - hours) <= 0.0005 + hours * 1e-6, (row, hours)
+    hours = plain_hours(unit, [value for value, _ in loads], [value for value, _ in airs], minutes_each=1)
+    assert agrees(float(row[1]), hours), (row, hours)
 
 # Splitting T1's first quarter in the middle of a gap changes neither its total nor its count.
 save(Path("grid/fleet.csv"), ",".join(fleet[0]), [",".join(fleet[0].values())])
-save(Path("simulator"), "#!/bin/sh", [
-    'if [ "$3" = --span=2026-01-01T00:00:00Z/2026-04-01T00:00:00Z ]; then sleep 100; fi',
-    'exec "$PROGRAM" "$@"',
-])
-Path("simulator").chmod(0o755)
-code, split = program("run", "--fill-gaps", longest, "--simulator", "./simulator", "--time-limit", "5s")
-assert code == 0 and split[0] == report[0] and split[3][2] == "split:", split
+save_simulator("""
+if [ "$3" = --span=2026-01-01T00:00:00Z/2026-04-01T00:00:00Z ]; then sleep 100; fi
+exec "$PROGRAM" "$@"
+""")
+split = program("run", "grid", "--fill-gaps", longest, "--simulator", "./simulator", "--time-limit", "5s")
+assert split.code == 0 and split.rows == report.rows[:1] and split.pieces[0][2] == "split:", split

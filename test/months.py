@@ -5,21 +5,12 @@ import os
 import random
 import resource
 import shutil
-import subprocess
-import sys
 from pathlib import Path
 
-sys.path.insert(0, str(Path(__file__).resolve().parent.parent / "sample"))
-from make_fleet import make_fleet, save
+from harness import make_fleet, program, save
 
 UNITS = 12
 rng = random.Random(1)
-
-
-def program(folder, command, *options, **settings):
-    arguments = [os.environ["PROGRAM"], command, folder, "--year", "2026", *options]
-    done = subprocess.run(arguments, stdout=subprocess.PIPE, text=True, **settings)
-    return done.returncode, [line.split() for line in done.stdout.splitlines()]
 
 
 def spoil(rows):
@@ -56,23 +47,24 @@ for path in sorted(Path("single").glob("*/*.csv")):
         for name, part in divide(rows):
             save(Path(folder, path.parent.name, path.stem, f"{name}.csv"), header, part)
 
-code, listed = program("single", "gaps")
-assert code == 1 and len(listed) == 1 + 11 * (UNITS + 2), listed
-code, report = program("single", "run", "--fill-gaps", "180")
-assert code == 0, report
+gaps = program("gaps", "single")
+assert gaps.code == 1 and len(gaps.rows) == 11 * (UNITS + 2), gaps
+report = program("run", "single", "--fill-gaps", "180")
+assert report.code == 0, report
 
+folder_gaps = gaps._replace(rows=[[row[0].removesuffix(".csv"), *row[1:]] for row in gaps.rows])
 for folder in divisions:
     shutil.copy("single/fleet.csv", folder)
     os.mkfifo(f"{folder}/load/T1/pipe.csv")
-    assert program(folder, "gaps") == (1, [[row[0].removesuffix(".csv"), *row[1:]] for row in listed]), folder
-    assert program(folder, "run", "--fill-gaps", "180") == (0, report), folder
+    assert program("gaps", folder) == folder_gaps, folder
+    assert program("run", folder, "--fill-gaps", "180") == report, folder
 
 # With too few open files for --jobs, no folder is taken to have changed.
-assert program("daily", "run", "--fill-gaps", "180", "--jobs", "12", preexec_fn=few_open_files) == (0, report)
+assert program("run", "daily", "--fill-gaps", "180", "--jobs", "12", preexec_fn=few_open_files) == report
 
 # A link that leads out of the fleet's folder is a mistake, for one month or for them all.
 for name in ["load/T1/2026-05.csv", "load/T2"]:
     inside, outside = Path("monthly", name), Path(Path(name).name).resolve()
     inside.rename(outside)
     inside.symlink_to(outside)
-    assert [name, "never", "access", "is", "denied"] in program("monthly", "gaps")[1], name
+    assert [name, "never", "access", "is", "denied"] in program("gaps", "monthly").rows, name
