@@ -160,8 +160,9 @@ The built-in simulator steps through the top-oil, hot-spot and aging equations o
 
 The year starts steady, at the temperatures that its first minute's load and weather would hold. **So a spike in just that minute counts for far too much.**
 
-The batch runs the simulator like this, and you can too, over any span:
+The batch runs the simulator with the `simulate` command, and you can too, over any span. Here it is on the made-up fleet, written afresh so that it has no gaps:
 
+    python3 sample/make_fleet.py tmp/grid 3
     out/fleet-aging simulate --unit=T1 --span=2026-04-01T00:00:00Z/2026-07-01T00:00:00Z --oil-c=46.107123 --winding-c=57.030574 tmp/grid
 
 It answers with the end temperatures and the loss:
